@@ -1,0 +1,15 @@
+# Notes
+
+## Open questions
+- **How far does the grid reach?** SPEC.md gives no limit, but integers have one. Here it ends 10^18 steps from cell (0, 0), so that distances and corners fit in an Int. A call that needs a cell beyond that fails.
+- **Which way is up?** SPEC.md doesn't say. Here y grows downward, as on a screen, and "clockwise" is as seen there.
+- **Who wins a tie?** SPEC.md only asks for one rule everywhere. Here it's the cell whose center is lowest on the screen, and then the one on the right.
+
+## Rules that must always hold
+1. Every position belongs to one cell, the nearest, and a tie on a border is settled the same way everywhere.
+2. Six turns restore a cell exactly, as do two reflections in one mirror. Neither changes the shape of a group.
+3. A trip through row numbering and back restores a cell exactly.
+4. A line has one more cell than its distance, each a neighbor of the last, and it runs from its start to its end.
+5. A ring, a range or an intersection of ranges lists every cell that's in it, once, and no other.
+6. The outlines of a set of cells enclose those cells and no others. Each border is closed, and each hole belongs to the group around it.
+7. No coordinate ever wraps around or is clamped: an answer is right, or the call fails.
