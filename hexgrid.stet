@@ -6,4 +6,4 @@ pub module
 
 must not panic
 
-part cells
+part cells, symmetry

@@ -1,0 +1,73 @@
+// Turns and reflections.
+part of hexgrid
+
+// A mirror that runs through a cell's center and one of its sides or corners, and so through the
+// opposite one too. Corners are numbered like sides: going clockwise, side n starts at corner n.
+pub type Axis = through_side(Direction) | through_corner(Direction)
+
+// The most that q, r or their sum can differ between two cells.
+type Difference = Int where -2 * grid_radius <= it <= 2 * grid_radius
+
+// Turns the cell clockwise around `center`, by 60 degrees for each of `turns`. A negative number
+// turns it the other way.
+pub fn Cell.turned(self, center: Cell, turns: Int) -> Cell fails OffGrid {
+  claim if has_room_to_turn(self, center) { succeeds }
+  claim if succeeds { center.distance(result) == center.distance(self) }
+
+  center.plus_turned(@q - center.q, @r - center.r, turns.floor_mod(6))
+}
+
+// Reflects the cell in a mirror that runs through `center`.
+pub fn Cell.mirrored(self, center: Cell, axis: Axis) -> Cell fails OffGrid {
+  claim if has_room_to_turn(self, center) { succeeds }
+  claim if succeeds { center.distance(result) == center.distance(self) }
+
+  // Reflect it in the mirror through side 0, and then turn it by twice the angle between the two.
+  turns = match axis {
+    :through_side(side) => 2 * side
+    :through_corner(corner) => 2 * corner - 1
+  }
+
+  (q, r) = (@q - center.q, @r - center.r)
+  center.plus_turned(q + r, -r, turns.floor_mod(6))
+}
+
+fn Cell.plus_turned(self, q: Difference, r: Difference, turns: Direction) -> Cell fails OffGrid {
+  s = -q - r
+  (turned_q, turned_r) = match turns {
+    0 => (q, r)
+    1 => (-r, -s)
+    2 => (s, q)
+    3 => (-q, -r)
+    4 => (r, s)
+    5 => (-s, -q)
+  }
+
+  Cell.new(@q + turned_q, @r + turned_r)
+}
+
+// Turns a group of cells as `Cell.turned` does, and keeps their order.
+pub fn turn(cells: [Cell], center: Cell, turns: Int) -> List<Cell> fails OffGrid {
+  claim if every cell in cells { has_room_to_turn(cell, center) } { succeeds }
+  claim if succeeds {
+    result.size == cells.size and every i, cell in cells { result[i] == cell.turned(center, turns) }
+  }
+
+  cells.map(cell => cell.turned(center, turns))
+}
+
+// Reflects a group of cells as `Cell.mirrored` does, and keeps their order.
+pub fn mirror(cells: [Cell], center: Cell, axis: Axis) -> List<Cell> fails OffGrid {
+  claim if every cell in cells { has_room_to_turn(cell, center) } { succeeds }
+  claim if succeeds {
+    result.size == cells.size
+      and every i, cell in cells { result[i] == cell.mirrored(center, axis) }
+  }
+
+  cells.map(cell => cell.mirrored(center, axis))
+}
+
+// Whether the whole ring that `cell` moves on is on the grid.
+pub spec fn has_room_to_turn(cell: Cell, center: Cell) -> Bool {
+  length(center.q, center.r) + center.distance(cell) <= grid_radius
+}
