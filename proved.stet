@@ -1,5 +1,5 @@
 // Laws that relate several calls. This file is only here for its proofs, and users can't import it.
-import ./hexgrid { Axis, Cell, has_room_to_turn }
+import ./hexgrid { Axis, Cell, Offset, Stagger, has_room_to_turn }
 
 pub fn after_six_turns(cell: Cell, center: Cell, turns: Int) -> Cell {
   claim if has_room_to_turn(cell, center) { succeeds }
@@ -28,4 +28,8 @@ pub proof fn reflections_keep_distances(a: Cell, b: Cell, center: Cell, axis: Ax
   require has_room_to_turn(a, center), has_room_to_turn(b, center)
 
   claim a.mirrored(center, axis).distance(b.mirrored(center, axis)) == a.distance(b)
+}
+
+pub proof fn no_two_offsets_share_a_cell(offset: Offset, stagger: Stagger) {
+  claim if Cell.from_offset(offset, stagger) returns cell { cell.to_offset(stagger) == offset }
 }
