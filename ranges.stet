@@ -1,0 +1,81 @@
+// Ranges and their intersections.
+part of hexgrid
+
+// A number of steps.
+pub type Radius = Int where 0 <= it
+
+// The cells within some distance of a center, or those that several such ranges share. It takes the
+// same few bytes however many cells it has.
+pub type Range { q: Span, r: Span, s: Span }
+
+// The values that one coordinate may have. There are none if `low` is above `high`.
+data Span { low: Coordinate, high: Coordinate }
+
+// Returns the range of cells that are at most `radius` steps from this one.
+pub fn Cell.range(self, radius: Radius) -> Range {
+  claim every cell: Cell { result.has(cell) == (@distance(cell) <= radius) }
+
+  Range { q: Span.around(@q, radius), r: Span.around(@r, radius), s: Span.around(@s(), radius) }
+}
+
+pub fn Range.has(self, cell: Cell) -> Bool {
+  @q.has(cell.q) and @r.has(cell.r) and @s.has(cell.s())
+}
+
+pub fn Range.intersection(self, other: Range) -> Range {
+  claim every cell: Cell { result.has(cell) == (@has(cell) and other.has(cell)) }
+
+  Range { q: @q.overlap(other.q), r: @r.overlap(other.r), s: @s.overlap(other.s) }
+}
+
+// This takes constant time, so it can say whether two large ranges meet.
+pub fn Range.is_empty(self) -> Bool {
+  claim result == not any cell: Cell { @has(cell) }
+
+  @first() is none
+}
+
+// Lists the cells in order of r, and then of q.
+pub fn Range.cells(self) -> List<Cell> {
+  claim every cell: Cell { result.has(cell) == @has(cell) }
+  claim every i in 1..result.size { comes_before(result[i - 1], result[i]) }
+
+  var cells = List<Cell>()
+  first = @first() else return cells
+  for r in first.r..min(@r.high, -@q.low - @s.low) + 1 {
+    invariant every cell: Cell { cells.has(cell) == (@has(cell) and cell.r < r) }
+
+    for q in max(@q.low, -r - @s.high)..min(@q.high, -r - @s.low) + 1 {
+      invariant every cell: Cell {
+        cells.has(cell) == (@has(cell) and (cell.r < r or (cell.r == r and cell.q < q)))
+      }
+
+      cells.push(Cell { q, r })
+    }
+  }
+
+  cells
+}
+
+fn Range.first(self) -> Cell? {
+  r = max(@r.low, -@q.high - @s.high)
+  q = max(@q.low, -r - @s.high)
+  cell = try cell_if_on_grid(q, r)
+  if @has(cell) { cell } else { none }
+}
+
+// No cell is beyond the grid's edge, so a span loses nothing by stopping there.
+fn Span.around(center: Coordinate, radius: Radius) -> Span {
+  Span {
+    low: center - min(radius, center + grid_radius),
+    high: center + min(radius, grid_radius - center),
+  }
+}
+
+fn Span.has(self, value: Int) -> Bool { @low <= value <= @high }
+
+fn Span.overlap(self, other: Span) -> Span {
+  Span { low: max(@low, other.low), high: min(@high, other.high) }
+}
+
+pub spec fn comes_before(a: Cell, b: Cell) -> Bool { a.r < b.r or (a.r == b.r and a.q < b.q) }
