@@ -6,4 +6,4 @@ pub module
 
 must not panic
 
-part cells, symmetry, staggered, ranges
+part cells, symmetry, staggered, ranges, rings
