@@ -4,6 +4,8 @@
 
 pub module
 
+import vectors { Vec2 }
+
 must not panic
 
-part cells, symmetry, staggered, ranges, rings
+part cells, symmetry, staggered, ranges, rings, corners, layout

@@ -1,5 +1,5 @@
 // Laws that relate several calls. This file is only here for its proofs, and users can't import it.
-import ./hexgrid { Axis, Cell, Offset, Stagger, has_room_to_turn }
+import ./hexgrid { Axis, Cell, Direction, Offset, Stagger, has_room_to_turn }
 
 pub fn after_six_turns(cell: Cell, center: Cell, turns: Int) -> Cell {
   claim if has_room_to_turn(cell, center) { succeeds }
@@ -32,4 +32,11 @@ pub proof fn reflections_keep_distances(a: Cell, b: Cell, center: Cell, axis: Ax
 
 pub proof fn no_two_offsets_share_a_cell(offset: Offset, stagger: Stagger) {
   claim if Cell.from_offset(offset, stagger) returns cell { cell.to_offset(stagger) == offset }
+}
+
+pub proof fn neighbors_share_two_corners(cell: Cell, side: Direction) {
+  claim if cell.neighbor(side) returns other {
+    cell.corner(side) == other.corner((side + 4) % 6)
+      and cell.corner((side + 1) % 6) == other.corner((side + 3) % 6)
+  }
 }

@@ -1,0 +1,67 @@
+// Conversion between cells and positions in the plane.
+part of hexgrid
+
+import arrays
+
+const sqrt_3 = 1.7320508075688772
+
+// A position in pixels, or in any other unit that the cell size is given in.
+pub type Point = Vec2<F64>
+
+// Whether a cell has a point or a flat side at its top.
+pub type Orientation = pointy | flat
+
+// Where the grid lies in the plane. `size` is the distance from a cell's center to its corners,
+// which is also the length of a side. `origin` is the center of cell (0, 0).
+pub type Layout {
+  pub readonly orientation: Orientation,
+  pub readonly size: F64,
+  pub readonly origin: Point,
+}
+
+pub type BadLayout = size_not_positive | origin_not_finite | too_large
+
+BadLayout is Shown {
+  fn text(self) -> Text {
+    match self {
+      :size_not_positive => "a cell's size has to be a number above zero"
+      :origin_not_finite => "the grid's origin has to be finite"
+      :too_large => "with that size and origin, far cells would have no finite position"
+    }
+  }
+}
+
+pub fn Layout.new(
+  orientation: Orientation,
+  size: F64,
+  origin: Point = Point { x: 0.0, y: 0.0 },
+) -> Layout fails BadLayout {
+  if size.is_nan() or size <= 0.0 { fail :size_not_positive }
+  if not origin.x.is_finite() or not origin.y.is_finite() { fail :origin_not_finite }
+
+  reach = max(origin.x.abs(), origin.y.abs()) + size * F64(2 * grid_radius)
+  if not reach.is_finite() { fail :too_large }
+  Layout { orientation, size, origin }
+}
+
+pub fn Layout.center(self, cell: Cell) -> Point { @point_at(3 * cell.q, 3 * cell.r) }
+
+// Cells that share a corner get exactly the same position for it, so they're drawn with no gaps.
+pub fn Layout.position(self, corner: Corner) -> Point {
+  @point_at(corner.q_thirds, corner.r_thirds)
+}
+
+// Returns the positions of a cell's corners clockwise, from corner 0.
+pub fn Layout.hexagon(self, cell: Cell) -> [Point; 6] {
+  arrays.map(cell.corners(), corner => @position(corner))
+}
+
+// For a center or a corner, the divisions by 3 are exact.
+fn Layout.point_at(self, q_thirds: Thirds, r_thirds: Thirds) -> Point {
+  in_halves = match @orientation {
+    :pointy => Point { x: F64((2 * q_thirds + r_thirds) / 3) * sqrt_3, y: F64(r_thirds) }
+    :flat => Point { x: F64(q_thirds), y: F64((q_thirds + 2 * r_thirds) / 3) * sqrt_3 }
+  }
+
+  @origin + in_halves / 2.0 * @size
+}

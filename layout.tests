@@ -1,0 +1,52 @@
+import math { tau }
+
+fn is_near(a: Point, b: Point) -> Bool { (a - b).length() < 1e-9 }
+
+test "centers are where the textbook puts them" {
+  origin = Point { x: 35.0, y: 71.0 }
+  pointy = Layout(:pointy, 10.0, origin)
+  flat = Layout(:flat, 10.0, origin)
+  expect pointy.center(Cell(0, 0)) == origin and flat.center(Cell(0, 0)) == origin
+  expect is_near(pointy.center(Cell(3, 4)), Point { x: 35.0 + 50.0 * 3.0.sqrt(), y: 131.0 })
+  expect is_near(flat.center(Cell(4, 3)), Point { x: 95.0, y: 71.0 + 50.0 * 3.0.sqrt() })
+}
+
+test "a cell is a regular hexagon, with its corners in clockwise order" (q: i8, r: i8) {
+  (orientation, first_angle) = each((Orientation.pointy, -tau / 12.0), (Orientation.flat, 0.0))
+  layout = Layout(orientation, 7.5, Point { x: -3.0, y: 0.1 })
+  cell = Cell(q, r)
+  for i, point in layout.hexagon(cell) {
+    angle = first_angle + F64(i) * tau / 6.0
+    expect is_near(point, layout.center(cell) + Point { x: angle.cos(), y: angle.sin() } * 7.5)
+  }
+}
+
+test "offsets make a rectangle, with the named rows or columns pushed along" (column: i8, row: i8) {
+  (stagger, orientation, pushed) = each(
+    (Stagger.odd_rows, Orientation.pointy, 0.5),
+    (Stagger.even_rows, Orientation.pointy, -0.5),
+    (Stagger.odd_columns, Orientation.flat, 0.5),
+    (Stagger.even_columns, Orientation.flat, -0.5),
+  )
+
+  (x, y) = (F64(column), F64(row))
+  expected = match orientation {
+    :pointy => Point { x: (x + pushed * y.floor_mod(2.0)) * 3.0.sqrt(), y: y * 1.5 }
+    :flat => Point { x: x * 1.5, y: (y + pushed * x.floor_mod(2.0)) * 3.0.sqrt() }
+  }
+
+  cell = Cell.from_offset(Offset { column, row }, stagger)
+  expect is_near(Layout(orientation, 1.0).center(cell), expected)
+}
+
+test "a layout that can't be drawn is refused" {
+  expect Layout(:flat, each(0.0, -1.0, F64.nan())) fails :size_not_positive
+  expect Layout(:flat, 1.0, Point { x: 0.0, y: F64.nan() }) fails :origin_not_finite
+  expect Layout(:flat, 1.0, Point { x: F64.infinity(), y: 0.0 }) fails :origin_not_finite
+  expect Layout(:flat, each(1e300, F64.infinity())) fails :too_large
+}
+
+test "in any layout, every corner has a finite position" (size: F64, origin: Point, cell: Cell) {
+  layout = Layout(each(Orientation.all), size, origin) catch _ { return }
+  expect layout.hexagon(cell).all(point => point.x.is_finite() and point.y.is_finite())
+}
