@@ -8,4 +8,4 @@ import vectors { Vec2 }
 
 must not panic
 
-part cells, symmetry, staggered, ranges, rings, corners, layout
+part cells, symmetry, staggered, ranges, rings, corners, layout, borders

@@ -1,5 +1,5 @@
 // Laws that relate several calls. This file is only here for its proofs, and users can't import it.
-import ./hexgrid { Axis, Cell, Direction, Offset, Stagger, has_room_to_turn }
+import ./hexgrid { Axis, Cell, Direction, Offset, Stagger, comes_before, has_room_to_turn }
 
 pub fn after_six_turns(cell: Cell, center: Cell, turns: Int) -> Cell {
   claim if has_room_to_turn(cell, center) { succeeds }
@@ -39,4 +39,57 @@ pub proof fn neighbors_share_two_corners(cell: Cell, side: Direction) {
     cell.corner(side) == other.corner((side + 4) % 6)
       and cell.corner((side + 1) % 6) == other.corner((side + 3) % 6)
   }
+}
+
+// The squared distance in the plane from (0, 0) to the axial coordinates (q, r), if the centers of
+// neighbors are 1 apart.
+pub spec fn squared_length(q: Int, r: Int) -> Int { q * q + q * r + r * r }
+
+// No other center is nearer to a point than its owner's, and one that's as near has lost the tie.
+// So no point has two owners.
+pub proof fn the_owner_is_nearest(owner: Cell, other: Cell, q: Int, r: Int, scale: Int) {
+  require scale > 0, owner.owns(q, r, scale), other != owner
+
+  spec to_owner = squared_length(q - scale * owner.q, r - scale * owner.r)
+  spec to_other = squared_length(q - scale * other.q, r - scale * other.r)
+
+  claim to_owner < to_other or (to_owner == to_other and comes_before(other, owner))
+
+  (x, y) = (other.q - owner.q, other.r - owner.r)
+  (q_away, r_away) = (q - scale * owner.q, r - scale * owner.r)
+  (toward_0, toward_1, toward_2) = (2 * q_away + r_away, q_away + 2 * r_away, r_away - q_away)
+  gap = scale * squared_length(x, y) - x * toward_0 - y * toward_1
+  prove to_other - to_owner == scale * gap
+
+  // The way to the other cell is some steps in one direction, and some in the next.
+  prove gap > 0 or (gap == 0 and comes_before(other, owner)) by {
+    if x >= 0 and y >= 0 {
+      only_a_neighbor_ties(gap, x, y, toward_0, toward_1, scale)
+    } else if x <= 0 and y <= 0 {
+      only_a_neighbor_ties(gap, -x, -y, -toward_0, -toward_1, scale)
+    } else if x < 0 and x + y >= 0 {
+      only_a_neighbor_ties(gap, x + y, -x, toward_1, toward_2, scale)
+    } else if x < 0 {
+      only_a_neighbor_ties(gap, y, -x - y, toward_2, -toward_0, scale)
+    } else if x + y <= 0 {
+      only_a_neighbor_ties(gap, -x - y, x, -toward_1, -toward_2, scale)
+    } else {
+      only_a_neighbor_ties(gap, -y, x + y, -toward_2, toward_0, scale)
+    }
+  }
+}
+
+// The other cell is m steps one way and n the next, and the point has come `toward_m` and
+// `toward_n` in those directions, where `scale` would reach the owner's side.
+proof fn only_a_neighbor_ties(gap: Int, m: Int, n: Int, toward_m: Int, toward_n: Int, scale: Int) {
+  require m >= 0, n >= 0, m + n > 0, scale > 0, toward_m <= scale, toward_n <= scale
+  require gap == scale * squared_length(m, n) - m * toward_m - n * toward_n
+
+  claim gap >= 0
+  claim if gap == 0 {
+    m + n == 1 and (if m == 1 { toward_m } else { toward_n }) == scale
+  }
+
+  prove if m + n > 1 { squared_length(m, n) > m + n }
+  prove m * toward_m + n * toward_n <= scale * (m + n)
 }

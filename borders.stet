@@ -1,0 +1,66 @@
+// Which cell a position belongs to.
+//
+// The work is done in three measures of a point: 2q + r, q + 2r and r - q. They grow in directions
+// 0, 1 and 2, by 1 from a cell's center to its side. The lines on which one of them is a whole
+// number cut each cell into six triangles, so their whole parts are enough to name the cell.
+part of hexgrid
+
+// Most borders fall between two floats, so rounding would decide a tie, and differently from cell
+// to cell. Each position is first moved this far toward the side that wins ties, which outweighs
+// the rounding up to 10^8 cell sizes from (0, 0), and is still less than a millionth of a cell's
+// size.
+const nudge = 5e-7
+
+// The whole part of a measure, for a point that's on the grid or just beyond it.
+type Band = Int where -max_band <= it <= max_band
+
+const max_band = 2 * grid_radius + 2
+
+// Returns the cell whose center is nearest. On a border, that's the cell whose center is lowest on
+// the screen, and then the one on the right. A position that isn't finite is off the grid.
+pub fn Layout.cell_at(self, position: Point) -> Cell fails OffGrid {
+  point = (position - @origin) / @size
+  (toward_0, toward_2) = match @orientation {
+    :pointy => (2.0 * point.x / sqrt_3, point.y - point.x / sqrt_3)
+    :flat => (point.y / sqrt_3 + point.x, point.y / sqrt_3 - point.x)
+  }
+
+  // The measure in direction 1 is the sum of the other two. If it were rounded by itself, the three
+  // could disagree near a corner.
+  (band_0, rest_0) = split(toward_0 + nudge)
+  (band_2, rest_2) = split(toward_2 + nudge)
+  cell_with_triangle(band_0, band_2, has_carry: rest_0 + rest_2 >= 1.0)
+}
+
+fn split(measure: F64) -> (Band, F64) fails OffGrid {
+  whole = measure.floor()
+  band = whole.to_int(-max_band, max_band) else fail OffGrid {}
+  (band, measure - whole)
+}
+
+fn cell_with_triangle(band_0: Band, band_2: Band, has_carry: Bool) -> Cell fails OffGrid {
+  band_1 = band_0 + band_2 + Int(has_carry)
+  Cell.new((band_0 - band_2 + 1).floor_div(3), (band_1 + band_2 + 2).floor_div(3))
+}
+
+// Whether the point with the axial coordinates (q / scale, r / scale) belongs to the cell. A cell
+// has its sides 3, 4 and 5, and its neighbors have the others.
+pub spec fn Cell.owns(self, q: Int, r: Int, scale: Int) -> Bool {
+  (q_away, r_away) = (q - scale * @q, r - scale * @r)
+  -scale <= 2 * q_away + r_away < scale
+    and -scale <= q_away + 2 * r_away < scale
+    and -scale <= r_away - q_away < scale
+}
+
+// Given a point's measures with no rounding, `cell_with_triangle` finds its owner.
+pub proof fn every_point_has_an_owner(q: Int, r: Int, scale: Int, band_0: Band, band_2: Band) {
+  require scale > 0
+  require 0 <= 2 * q + r - scale * band_0 < scale, 0 <= r - q - scale * band_2 < scale
+
+  spec has_carry = q + 2 * r - scale * (band_0 + band_2) >= scale
+
+  claim if cell_with_triangle(band_0, band_2, has_carry) returns cell { cell.owns(q, r, scale) }
+  claim every cell: Cell {
+    if cell.owns(q, r, scale) { cell_with_triangle(band_0, band_2, has_carry) == cell }
+  }
+}

@@ -1,0 +1,73 @@
+type Exponent = Int where -6 <= it <= 6
+type Distant = Int where -20_000_000 <= it <= 20_000_000
+
+// Everything is within 10^8 cell sizes of (0, 0), if the cells' coordinates are Distant.
+data Setup { orientation: Orientation, digits: u16, power: Exponent, x: Distant, y: Distant }
+
+fn Setup.layout(self) -> Layout {
+  size = (1.0 + F64(@digits) / 7777.0) * 10.0.powi(@power)
+  Layout(@orientation, size, Point { x: F64(@x) * 1.1, y: F64(@y) * 1.3 } * size)
+}
+
+// The rule as a user would apply it, for cells that are equally near.
+fn tie_winner(layout: Layout, cells: [Cell]) -> Cell? {
+  cells.max_by(cell => (layout.center(cell).y, layout.center(cell).x))
+}
+
+test "a position belongs to the cell with the nearest center" (setup: Setup, x: i32, y: i32) {
+  layout = setup.layout()
+  position =
+    layout.origin + Point { x: F64(x % 100_000), y: F64(y % 100_000) } / 9973.0 * layout.size
+  away = (layout.center(layout.cell_at(position)) - position).length()
+  for cell in Cell(0, 0).range(15).cells() {
+    expect away <= (layout.center(cell) - position).length() + 2e-6 * layout.size
+  }
+}
+
+test "a tie on a side always goes the same way" (setup: Setup, q: Distant, r: Distant, along: u8) {
+  layout = setup.layout()
+  cell = Cell(q, r)
+  corners = layout.hexagon(cell)
+  for side, start in corners {
+    point = start + (corners[(side + 1) % 6] - start) * ((F64(along) + 1.0) / 258.0)
+    expect layout.cell_at(point) == tie_winner(layout, [cell, cell.neighbor(side)])
+  }
+}
+
+test "a tie at a corner always goes the same way" (setup: Setup, q: Distant, r: Distant) {
+  layout = setup.layout()
+  cell = Cell(q, r)
+  for side, point in layout.hexagon(cell) {
+    meeting = [cell, cell.neighbor(side), cell.neighbor((side + 5) % 6)]
+    expect layout.cell_at(point) == tie_winner(layout, meeting)
+  }
+}
+
+test "a position just inside a cell isn't taken for a tie" (setup: Setup, q: Distant, r: Distant) {
+  layout = setup.layout()
+  cell = Cell(q, r)
+  for corner in layout.hexagon(cell) {
+    // This is 1.1 millionths of the size from both of the sides that meet there.
+    expect layout.cell_at(corner + (layout.center(cell) - corner) * 1.27e-6) == cell
+  }
+}
+
+type Remote = Int where -10_000_000_000_000 <= it <= 10_000_000_000_000
+
+test "a cell's center leads back to it" (setup: Setup, q: Remote, r: Remote) {
+  layout = setup.layout()
+  expect layout.cell_at(layout.center(Cell(q, r))) == Cell(q, r)
+}
+
+test "a position has a cell unless it's beyond the grid" (orientation: Orientation, point: Point) {
+  if point.length() < 1.49e18 { _ = Layout(orientation, 1.0).cell_at(point) }
+  if not (point.length() < 1.74e18) {
+    expect Layout(orientation, 1.0).cell_at(point) fails OffGrid {}
+  }
+}
+
+test "a position that isn't finite is off the grid" {
+  layout = Layout(each(Orientation.all), 1.0)
+  bad = each(F64.nan(), F64.infinity(), -F64.infinity())
+  expect layout.cell_at(each(Point { x: bad, y: 0.0 }, Point { x: 0.0, y: bad })) fails OffGrid {}
+}
