@@ -8,4 +8,5 @@ import vectors { Vec2 }
 
 must not panic
 
-part cells, symmetry, staggered, ranges, rings, corners, layout, borders
+part cells, symmetry, staggered, ranges, rings, corners, layout, borders, lines
+part proofs/lines
