@@ -8,5 +8,5 @@ import vectors { Vec2 }
 
 must not panic
 
-part cells, symmetry, staggered, ranges, rings, corners, layout, borders, lines
-part proofs/lines
+part cells, symmetry, staggered, ranges, rings, corners, layout, borders, lines, tracing
+part proofs/lines, proofs/tracing
