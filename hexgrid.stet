@@ -8,5 +8,5 @@ import vectors { Vec2 }
 
 must not panic
 
-part cells, symmetry, staggered, ranges, rings, corners, layout, borders, lines, tracing
+part cells, symmetry, staggered, ranges, rings, corners, layout, borders, lines, tracing, outlines
 part proofs/lines, proofs/tracing
