@@ -9,11 +9,6 @@ pub fn after_six_turns(cell: Cell, center: Cell, turns: Int) -> Cell {
   halfway.turned(center, turns).turned(center, turns).turned(center, turns)
 }
 
-// This rules out a turn that does nothing, or that goes too far.
-pub proof fn one_turn_makes_an_equilateral_triangle(cell: Cell, center: Cell) {
-  claim if cell.turned(center, 1) returns turned { cell.distance(turned) == cell.distance(center) }
-}
-
 pub proof fn turns_keep_distances(a: Cell, b: Cell, center: Cell, turns: Int) {
   require has_room_to_turn(a, center), has_room_to_turn(b, center)
 

@@ -14,6 +14,9 @@ pub fn Cell.turned(self, center: Cell, turns: Int) -> Cell fails OffGrid {
   claim if has_room_to_turn(self, center) { succeeds }
   claim if succeeds { center.distance(result) == center.distance(self) }
 
+  // One turn makes an equilateral triangle with the center.
+  claim if succeeds and turns == 1 { @distance(result) == @distance(center) }
+
   center.plus_turned(@q - center.q, @r - center.r, turns.floor_mod(6))
 }
 
@@ -21,6 +24,7 @@ pub fn Cell.turned(self, center: Cell, turns: Int) -> Cell fails OffGrid {
 pub fn Cell.mirrored(self, center: Cell, axis: Axis) -> Cell fails OffGrid {
   claim if has_room_to_turn(self, center) { succeeds }
   claim if succeeds { center.distance(result) == center.distance(self) }
+  claim if succeeds { (result == self) == is_on_mirror(self, center, axis) }
 
   // Reflect it in the mirror through side 0, and then turn it by twice the angle between the two.
   turns = match axis {
@@ -70,4 +74,15 @@ pub fn mirror(cells: [Cell], center: Cell, axis: Axis) -> List<Cell> fails OffGr
 // Whether the whole ring that `cell` moves on is on the grid.
 pub spec fn has_room_to_turn(cell: Cell, center: Cell) -> Bool {
   length(center.q, center.r) + center.distance(cell) <= grid_radius
+}
+
+pub spec fn is_on_mirror(cell: Cell, center: Cell, axis: Axis) -> Bool {
+  (q, r) = (cell.q - center.q, cell.r - center.r)
+  match axis {
+    :through_side(side) => q * step(side).1 == r * step(side).0
+    :through_corner(corner) => {
+      toward = Cell { q: 0, r: 0 }.corner(corner)
+      q * toward.r_thirds == r * toward.q_thirds
+    }
+  }
 }

@@ -8,6 +8,10 @@ fn Side.start(self) -> Corner { @cell.corner(@direction) }
 
 // Returns the cell across the side, if that's in the set.
 fn Side.across(self, filled: Set<Cell>) -> Cell? {
+  claim (result is not none) == any cell in filled {
+    cell.q == @cell.q + step(@direction).0 and cell.r == @cell.r + step(@direction).1
+  }
+
   cell = @cell.neighbor(@direction) catch OffGrid(_) { return none }
   if filled.has(cell) { cell } else { none }
 }
