@@ -1,12 +1,16 @@
 type Exponent = Int where -6 <= it <= 6
-type Distant = Int where -20_000_000 <= it <= 20_000_000
+type Distant = Int where -100_000_000 <= it <= 100_000_000
 
-// Everything is within 10^8 cell sizes of (0, 0), if the cells' coordinates are Distant.
+// A layout whose origin is up to 10^8 cell sizes from (0, 0) on each axis.
 data Setup { orientation: Orientation, digits: u16, power: Exponent, x: Distant, y: Distant }
 
 fn Setup.layout(self) -> Layout {
   size = (1.0 + F64(@digits) / 7777.0) * 10.0.powi(@power)
-  Layout(@orientation, size, Point { x: F64(@x) * 1.1, y: F64(@y) * 1.3 } * size)
+  Layout(@orientation, size, Point { x: F64(@x), y: F64(@y) } * size)
+}
+
+fn distant_cell(layout: Layout, x: Distant, y: Distant) -> Cell {
+  layout.cell_at(Point { x: F64(x), y: F64(y) } * layout.size)
 }
 
 // The rule as a user would apply it, for cells that are equally near.
@@ -24,9 +28,9 @@ test "a position belongs to the cell with the nearest center" (setup: Setup, x: 
   }
 }
 
-test "a tie on a side always goes the same way" (setup: Setup, q: Distant, r: Distant, along: u8) {
+test "a tie on a side always goes the same way" (setup: Setup, x: Distant, y: Distant, along: u8) {
   layout = setup.layout()
-  cell = Cell(q, r)
+  cell = distant_cell(layout, x, y)
   corners = layout.hexagon(cell)
   for side, start in corners {
     point = start + (corners[(side + 1) % 6] - start) * ((F64(along) + 1.0) / 258.0)
@@ -34,18 +38,18 @@ test "a tie on a side always goes the same way" (setup: Setup, q: Distant, r: Di
   }
 }
 
-test "a tie at a corner always goes the same way" (setup: Setup, q: Distant, r: Distant) {
+test "a tie at a corner always goes the same way" (setup: Setup, x: Distant, y: Distant) {
   layout = setup.layout()
-  cell = Cell(q, r)
+  cell = distant_cell(layout, x, y)
   for side, point in layout.hexagon(cell) {
     meeting = [cell, cell.neighbor(side), cell.neighbor((side + 5) % 6)]
     expect layout.cell_at(point) == tie_winner(layout, meeting)
   }
 }
 
-test "a position just inside a cell isn't taken for a tie" (setup: Setup, q: Distant, r: Distant) {
+test "a position just inside a cell isn't taken for a tie" (setup: Setup, x: Distant, y: Distant) {
   layout = setup.layout()
-  cell = Cell(q, r)
+  cell = distant_cell(layout, x, y)
   for corner in layout.hexagon(cell) {
     // This is 1.1 millionths of the size from both of the sides that meet there.
     expect layout.cell_at(corner + (layout.center(cell) - corner) * 1.27e-6) == cell
