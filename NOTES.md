@@ -13,3 +13,14 @@
 5. A ring, a range or an intersection of ranges lists every cell that's in it, once, and no other.
 6. The outlines of a set of cells enclose those cells and no others. Each border is closed, and each hole belongs to the group around it.
 7. No coordinate ever wraps around or is clamped: an answer is right, or the call fails.
+
+## Other rules
+- A layout is refused if its size isn't above zero, if its origin isn't finite, or if the two are so large that a far cell would have no finite position.
+- At the grid's edge, a range has just the cells that exist. A ring or `neighbors` fails instead, since callers count on its size and order.
+- A ring of radius 0 is the cell itself.
+- A negative number of turns goes counterclockwise. A group keeps its order when it's turned or mirrored.
+- Column 0 of row 0 is cell (0, 0) in every stagger.
+- A range lists its cells in order of r, and then of q.
+- A line has the same cells from either end.
+- Outlines don't depend on the order of the cells, or on repeats. Each border starts at its first corner in order of r and then q, and doesn't repeat it at the end. Outlines and holes are in the order of those corners.
+- An island in a hole has an outline of its own.

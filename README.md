@@ -1,2 +1,81 @@
 # hexgrid
-Geometry for hexagonal grids, as a Stet package. SPEC.md says what it's for.
+Geometry for hexagonal grids, for boards and density charts. This Stet package converts between pixels, cells and staggered rows, turns and mirrors cells, lists lines, rings and ranges, and traces the outlines of any set of cells.
+
+Add it to your project with `stet add PATH/TO/THIS/FOLDER local/hexgrid`, and then:
+
+```stet
+import local/hexgrid { Cell, Layout, Point }
+
+fn main() {
+  layout = Layout(:pointy, 20.0, origin: Point { x: 100.0, y: 100.0 })
+  archer = Cell(0, 0)
+  target = layout.cell_at(Point { x: 190.0, y: 128.0 })
+  Console.print("{target}")                       // Cell { q: 2, r: 1 }
+  Console.print("{target.to_offset(:odd_rows)}")  // Offset { column: 2, row: 1 }
+  Console.print("{archer.line_to(target).size}")  // 4
+
+  in_reach_of_both = archer.range(2).intersection(target.range(2))
+  Console.print("{in_reach_of_both.cells().size}")  // 6
+
+  for outline in hexgrid.outlines(archer.ring(1)) {
+    points = outline.outer.map(corner => layout.position(corner))
+    Console.print("{points.size} corners, {outline.holes.size} hole")  // 18 corners, 1 hole
+  }
+}
+```
+
+demo/main.stet prints a density chart as an SVG picture. Build it with `stet build demo/main.stet -o tmp/demo`, and run `tmp/demo > tmp/chart.svg`.
+
+## The calls
+| Call | What it gives |
+|-|-|
+| `Cell(q, r)` | A cell in axial coordinates. It can be a key in a Map or a Set. |
+| `cell.neighbor(direction)`, `cell.neighbors()` | The cells that touch it. |
+| `a.distance(b)`, `a.plus(b)`, `a.minus(b)` | The steps between cells, and shifts. |
+| `cell.turned(center, turns)`, `hexgrid.turn(cells, center, turns)` | A cell or a group, turned clockwise by 60° for each turn. |
+| `cell.mirrored(center, axis)`, `hexgrid.mirror(cells, center, axis)` | A cell or a group, reflected in `:through_side(n)` or `:through_corner(n)`. |
+| `cell.to_offset(stagger)`, `Cell.from_offset(offset, stagger)` | A column and a row, and back. The stagger is `:odd_rows` or `:even_rows` for a pointy layout, and `:odd_columns` or `:even_columns` for a flat one. |
+| `a.line_to(b)` | The cells from `a` to `b`, including both. |
+| `cell.ring(radius)` | The cells at that distance, clockwise from direction 0. |
+| `cell.range(radius)` | The cells within that distance, as a Range with `has`, `intersection`, `is_empty` and `cells`. Only `cells` costs more for a larger range. |
+| `hexgrid.outlines(cells)` | For each connected group, its `outer` corners clockwise and its `holes` counterclockwise. |
+| `cell.corner(n)`, `cell.corners()` | Exact corners, which are equal for the cells that share them. |
+| `Layout(orientation, size, origin)` | A grid in the plane, `:pointy` or `:flat` on top. `size` runs from a cell's center to a corner, and `origin` is the center of cell (0, 0). |
+| `layout.cell_at(point)` | The cell that a position belongs to. |
+| `layout.center(cell)`, `layout.position(corner)`, `layout.hexagon(cell)` | Positions to draw at. |
+
+## Directions and ties
+As on a screen, y grows downward. Directions, sides and corners are numbered clockwise from 0 to 5, and side n runs from corner n to the next.
+
+| Direction | 0 | 1 | 2 | 3 | 4 | 5 |
+|-|-|-|-|-|-|-|
+| Change in q, r | 1, 0 | 0, 1 | -1, 1 | -1, 0 | 0, -1 | 1, -1 |
+| Pointy | east | southeast | southwest | west | northwest | northeast |
+| Flat | southeast | south | southwest | northwest | north | northeast |
+
+| Axis | To swap left and right | To swap top and bottom |
+|-|-|-|
+| Pointy | `:through_corner(2)` | `:through_side(0)` |
+| Flat | `:through_side(1)` | `:through_corner(0)` |
+
+A position on a border belongs to the cell whose center is lowest on the screen, and then to the one on the right. Lines follow the same rule. So that rounding can't decide a tie, a position that's less than about a millionth of the cell size from a border may count as on it.
+
+## Limits
+- The grid ends 10^18 steps from cell (0, 0). A call that needs a cell beyond that fails with `OffGrid`, as does `cell_at` for a position that isn't finite.
+- Positions are F64s. Ties are consistent while the position and the origin are within 10^8 cell sizes of the point (0, 0), and a cell's center leads back to it for coordinates up to 10^13.
+- Lists are built whole, and one that doesn't fit in memory ends the program. So check a distance or a radius that comes from outside before you list its cells. A million cells take about 10 ms to list, and up to a second to outline.
+
+## What's proved
+These hold for every cell on the grid.
+- Six turns restore a cell, as do two reflections in one mirror. A mirror moves just the cells that aren't on it. Turns and reflections succeed, and keep the distances between cells, wherever the rings that the cells move on are on the grid.
+- A trip through row numbering and back restores a cell, and no two offsets name the same cell.
+- A line has one more cell than its distance, starts and ends where it should, and each cell is a neighbor of the last. Each is the cell that's nearest to its point on the straight line, by the rule for ties.
+- A ring, a range or an intersection lists each of its cells once, and no others. `is_empty` is exact.
+- In exact arithmetic, the last step of `cell_at` picks the nearest center, and settles every tie by the one rule.
+- The tracing behind `outlines` makes closed walks, which use each side between a cell in the set and one outside it exactly once, and no other side.
+- Nothing overflows or panics, short of running out of memory. A direction outside 0 to 5, a negative radius or a `Cell { … }` that's off the grid is the caller's mistake, and is checked where the caller writes it.
+
+## What's only tested
+- Everything in floating point: the positions of centers and corners, the first step of `cell_at`, and the precision that's given above.
+- That turns go clockwise, and that each stagger pushes the rows or columns that it names.
+- Making outlines from the walks: their corners, their order and which hole belongs to which group. They're compared with a model that treats them as polygons.

@@ -50,3 +50,16 @@ test "in any layout, every corner has a finite position" (size: F64, origin: Poi
   layout = Layout(each(Orientation.all), size, origin) catch _ { return }
   expect layout.hexagon(cell).all(point => point.x.is_finite() and point.y.is_finite())
 }
+
+test "the README's mirrors swap left and right, or top and bottom" (q: i8, r: i8) {
+  (orientation, upright, level) = each(
+    (Orientation.pointy, Axis.through_corner(2), Axis.through_side(0)),
+    (Orientation.flat, Axis.through_side(1), Axis.through_corner(0)),
+  )
+
+  layout = Layout(orientation, 4.0)
+  cell = Cell(q, r)
+  point = layout.center(cell)
+  expect layout.center(cell.mirrored(Cell(0, 0), upright)) == Point { x: -point.x, y: point.y }
+  expect layout.center(cell.mirrored(Cell(0, 0), level)) == Point { x: point.x, y: -point.y }
+}
