@@ -63,7 +63,7 @@ A position on a border belongs to the cell whose center is lowest on the screen,
 ## Limits
 - The grid ends 10^18 steps from cell (0, 0). A call that needs a cell beyond that fails with `OffGrid`, as does `cell_at` for a position that isn't finite.
 - Positions are F64s. Ties are consistent while the position and the origin are within 10^8 cell sizes of the point (0, 0), and a cell's center leads back to it for coordinates up to 10^13.
-- Lists are built whole, and one that doesn't fit in memory ends the program. So check a distance or a radius that comes from outside before you list its cells. A million cells take about 10 ms to list, and up to a second to outline.
+- Lists are built whole, and one that doesn't fit in memory ends the program. So check a distance or a radius that comes from outside before you list its cells. A million cells take about 10 ms to list, and up to about a second to outline.
 
 ## What's proved
 These hold for every cell on the grid.
@@ -73,7 +73,7 @@ These hold for every cell on the grid.
 - A ring, a range or an intersection lists each of its cells once, and no others. `is_empty` is exact.
 - In exact arithmetic, the last step of `cell_at` picks the nearest center, and settles every tie by the one rule.
 - The tracing behind `outlines` makes closed walks, which use each side between a cell in the set and one outside it exactly once, and no other side.
-- Nothing overflows or panics, short of running out of memory. A direction outside 0 to 5, a negative radius or a `Cell { … }` that's off the grid is the caller's mistake, and is checked where the caller writes it.
+- Every call ends, and nothing overflows or panics, short of running out of memory. A direction outside 0 to 5, a negative radius or a `Cell { … }` that's off the grid is the caller's mistake, and is checked where the caller writes it.
 
 ## What's only tested
 - Everything in floating point: the positions of centers and corners, the first step of `cell_at`, and the precision that's given above.

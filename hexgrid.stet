@@ -7,6 +7,7 @@ pub module
 import vectors { Vec2 }
 
 must not panic
+must terminate
 
 part cells, symmetry, staggered, ranges, rings, corners, layout, borders, lines, tracing, outlines
 part proofs/lines, proofs/tracing

@@ -11,7 +11,7 @@ pub data Outline { outer: List<Corner>, holes: List<List<Corner>> }
 // r and then q, and outlines and holes are in the order of those corners.
 pub fn outlines(cells: [Cell]) -> List<Outline> {
   filled = Set.of(cells)
-  var found = List<Outline>(), outline_of = Map<Cell, Size>()
+  var found = List<Outline>(), outline_of = Map<Cell, Size>(), ungrouped = copy filled
   for walk in closed_walks(filled) {
     invariant every _, index in outline_of { index < found.size }
 
@@ -20,7 +20,7 @@ pub fn outlines(cells: [Cell]) -> List<Outline> {
     if outline_of.get(walk[0].cell) is some(index) {
       found[index].holes.push(corners)
     } else {
-      for cell in connected_group(walk[0].cell, filled) { outline_of[cell] = found.size }
+      for cell in remove_group(walk[0].cell, edit ungrouped) { outline_of[cell] = found.size }
       found.push(Outline { outer: corners, holes: [] })
     }
   }
@@ -28,15 +28,18 @@ pub fn outlines(cells: [Cell]) -> List<Outline> {
   found
 }
 
-fn connected_group(start: Cell, filled: Set<Cell>) -> Set<Cell> {
-  var group = Set.of([start]), visited = 0
-  while visited < group.size {
-    cell = group.key_at(visited)
-    for direction in 0..6 {
-      if Side { cell, direction }.across(filled) is some(neighbor) { group.add(neighbor) }
-    }
+// Takes `start` and all that's connected to it out of the set, and returns them.
+fn remove_group(start: Cell, edit cells: Set<Cell>) -> List<Cell> {
+  var group = List<Cell>(), waiting: List<Cell> = [start]
+  cells.swap_remove(start)
+  while waiting.pop() is some(cell) {
+    decreases waiting.size + cells.size
 
-    visited += 1
+    group.push(cell)
+    for direction in 0..6 {
+      neighbor = Side { cell, direction }.across(cells) else continue
+      if cells.swap_remove(neighbor) { waiting.push(neighbor) }
+    }
   }
 
   group
