@@ -85,6 +85,9 @@ proof fn only_a_neighbor_ties(gap: Int, m: Int, n: Int, toward_m: Int, toward_n:
     m + n == 1 and (if m == 1 { toward_m } else { toward_n }) == scale
   }
 
+  // The cost of going further grows with the square of the steps.
   prove if m + n > 1 { squared_length(m, n) > m + n }
+
+  // What the point has gained grows only in proportion to them.
   prove m * toward_m + n * toward_n <= scale * (m + n)
 }

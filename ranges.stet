@@ -43,8 +43,6 @@ pub fn Range.cells(self) -> List<Cell> {
   var cells = List<Cell>()
   first = @first() else return cells
   for r in first.r..min(@r.high, -@q.low - @s.low) + 1 {
-    invariant every cell: Cell { cells.has(cell) == (@has(cell) and cell.r < r) }
-
     for q in max(@q.low, -r - @s.high)..min(@q.high, -r - @s.low) + 1 {
       invariant every cell: Cell {
         cells.has(cell) == (@has(cell) and (cell.r < r or (cell.r == r and cell.q < q)))

@@ -40,7 +40,6 @@ fn closed_walks(filled: Set<Cell>) -> List<List<Side>> {
   for at, start in sides {
     invariant has_whole_walks(unwalked, filled)
     invariant every side in sides[..at] { not unwalked.has(side) }
-    invariant every walk in walks { is_closed_walk(walk, filled) }
     invariant every side: Side {
       times_walked(walks, side) + Int(unwalked.has(side)) == Int(is_exposed(side, filled))
     }

@@ -23,6 +23,7 @@ proof fn rounding_finds_the_owner(q: Int, r: Int, start: Cell, end: Cell, i: Int
     if cell.q == q and cell.r == r { is_on_line(cell, start, end, i) }
   }
 
+  // One of these three changes at every step, so it wasn't rounded at all.
   a_near_value_keeps_pace(q, start.q, end.q, i, steps)
   a_near_value_keeps_pace(r, start.r, end.r, i, steps)
   a_near_value_keeps_pace(q + r, start.q + start.r, end.q + end.r, i, steps)
