@@ -1,8 +1,6 @@
 // Conversion between cells and positions in the plane.
 part of hexgrid
 
-import arrays
-
 const sqrt_3 = 1.7320508075688772
 
 // A position in pixels, or in any other unit that the cell size is given in.
@@ -53,7 +51,9 @@ pub fn Layout.position(self, corner: Corner) -> Point {
 
 // Returns the positions of a cell's corners clockwise, from corner 0.
 pub fn Layout.hexagon(self, cell: Cell) -> [Point; 6] {
-  arrays.map(cell.corners(), corner => @position(corner))
+  var points = [@origin; 6]
+  for i, corner in cell.corners() { points[i] = @position(corner) }
+  points
 }
 
 // For a center or a corner, the divisions by 3 are exact.
