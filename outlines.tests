@@ -21,6 +21,21 @@ test "a group can have several holes" {
   expect corner_counts(Cell(0, 0).ring(1) + Cell(2, 0).ring(1)) == [[26, 6, 6]]
 }
 
+// In order of r and then q, which is neither the order of q nor its reverse.
+fn scattered_cells() -> List<Cell> { [Cell(1, -2), Cell(-2, 0), Cell(2, 0), Cell(-1, 2)] }
+
+test "outlines are in order of r, and then of q" {
+  starts = outlines(scattered_cells().reversed()).map(outline => outline.outer[0])
+  expect starts == scattered_cells().map(cell => cell.corner(5))
+}
+
+test "holes are in the same order, and each goes counterclockwise from its top" {
+  gaps = scattered_cells()
+  sieve = Cell(0, 0).range(3).cells().filter(cell => not gaps.has(cell))
+  holes = gaps.map(gap => [5, 4, 3, 2, 1, 0].map(side => gap.corner(side)))
+  expect outlines(each(sieve, sieve.reversed())).map(outline => outline.holes) == [holes]
+}
+
 test "cells at the grid's edge have outlines" {
   tips = Cell(0, 0).neighbors().map(step => Cell(step.q * grid_radius, step.r * grid_radius))
   expect corner_counts(tips) == List.filled(6, [6])
@@ -59,12 +74,29 @@ fn groups_by_merging(cells: [Cell]) -> List<Set<Cell>> {
   groups
 }
 
+// With points facing up, the order of r and then q is the order in which a page is read.
+fn reading_order(corner: Corner) -> (F64, F64) {
+  point = Layout(:pointy, 1.0).position(corner)
+  (point.y, point.x)
+}
+
+fn expect_in_order(borders: [List<Corner>]) {
+  places = borders.map(border => border.map(corner => reading_order(corner)))
+  for i, border in places {
+    expect border[1..].all(place => border[0] < place)
+    expect i == 0 or places[i - 1][0] < border[0]
+  }
+}
+
 // The cells are all in `board`.
 fn expect_right_outlines(cells: [Cell], board: [Cell]) {
   layout = Layout(:pointy, 1.0)
   groups = groups_by_merging(cells)
   var enclosed = List<Set<Cell>>(), seen = Set<Corner>()
-  for outline in outlines(cells) {
+  found = outlines(cells)
+  expect_in_order(found.map(outline => outline.outer))
+  for outline in found {
+    expect_in_order(outline.holes)
     var all_edges = List<(Point, Point)>()
     for i, border in [outline.outer] + outline.holes {
       expect border.all(corner => seen.add(corner))
@@ -109,4 +141,29 @@ test "each outline encloses one group, on a board that's filled at random" (seed
   var shuffled = cells + cells.first_items(9)
   rng.shuffle(edit shuffled)
   expect outlines(shuffled) == outlines(cells)
+}
+
+test "several groups each keep their own holes" (seed: u32) {
+  var rng = random.new(seed), cells = List<Cell>()
+
+  // The patches share rows, so the holes of one come between those of another.
+  for center in [Cell(-8, 0), Cell(0, 1), Cell(9, -1)] {
+    cells.append(center.ring(3) + center.range(2).cells().filter(_ => rng.below(100) < 75))
+  }
+
+  expect_right_outlines(cells, Cell(0, 0).range(13).cells())
+}
+
+test "outlines have the same shape at each tip of the grid" {
+  toward = each(Cell(0, 0).neighbors())
+  shift = Cell(toward.q * (grid_radius - 3), toward.r * (grid_radius - 3))
+  cells = Cell(0, 0).ring(1) + Cell(0, 0).ring(3)
+  expect borders_from(shift, cells.map(cell => cell.plus(shift))) == borders_from(Cell(0, 0), cells)
+}
+
+// For each outline, the corners on each of its borders, measured from `base`.
+fn borders_from(base: Cell, cells: [Cell]) -> List<List<List<(Int, Int)>>> {
+  outlines(cells).map(outline => ([outline.outer] + outline.holes).map(border => {
+    border.map(corner => (corner.q_thirds - 3 * base.q, corner.r_thirds - 3 * base.r))
+  }))
 }
