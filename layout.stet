@@ -34,11 +34,26 @@ pub fn Layout.new(
   size: F64,
   origin: Point = Point { x: 0.0, y: 0.0 },
 ) -> Layout fails BadLayout {
+  spec is_well_formed = size > 0.0 and origin.x.is_finite() and origin.y.is_finite()
+
+  claim (fails :size_not_positive) == not (size > 0.0)
+  claim (succeeds or fails :too_large) == is_well_formed
+  claim if succeeds {
+    result.orientation == orientation and result.size == size and result.origin == origin
+  }
+
+  // The prover only follows floats below 1e60, so larger layouts are left to the tests.
+  claim if 0.0 < size <= 1e40 and origin.x.abs() <= 1e55 and origin.y.abs() <= 1e55 { succeeds }
+
   if size.is_nan() or size <= 0.0 { fail :size_not_positive }
   if not origin.x.is_finite() or not origin.y.is_finite() { fail :origin_not_finite }
 
-  reach = max(origin.x.abs(), origin.y.abs()) + size * F64(2 * grid_radius)
-  if not reach.is_finite() { fail :too_large }
+  // The grid is symmetric about its origin. So with that moved to the lower right of (0, 0), the
+  // rightmost and lowest corners are the first to overflow.
+  moved = Layout { orientation, size, origin: Point { x: origin.x.abs(), y: origin.y.abs() } }
+  rightmost = moved.position(Cell { q: grid_radius, r: 0 }.corner(0))
+  lowest = moved.position(Cell { q: 0, r: grid_radius }.corner(2))
+  if not rightmost.x.is_finite() or not lowest.y.is_finite() { fail :too_large }
   Layout { orientation, size, origin }
 }
 

@@ -46,6 +46,50 @@ test "a layout that can't be drawn is refused" {
   expect Layout(:flat, each(1e300, F64.infinity())) fails :too_large
 }
 
+test "any size above zero is accepted, until the grid outgrows an F64" {
+  orientation = each(Orientation.all)
+  size = each(F64.from_bits(1), F64.smallest_normal(), 1e-100, 1e-7, 1.0, 1e100, 1e290)
+  origin = each(Point { x: 0.0, y: -0.0 }, Point { x: -1e300, y: 1e17 })
+  layout = Layout(orientation, size, origin)
+  expect layout.orientation == orientation and layout.size == size and layout.origin == origin
+}
+
+test "any finite origin is accepted, if the cells are small enough" {
+  far = each(F64.max_value(), -F64.max_value())
+  expect Layout(each(Orientation.all), 1e270, Point { x: far, y: each(far, -far) }) succeeds
+}
+
+// The grid is a hexagon, so nothing is further out than the cells at its tips.
+fn has_finite_tips(layout: Layout) -> Bool {
+  tips = Cell(0, 0).neighbors().map(step => Cell(step.q * grid_radius, step.r * grid_radius))
+  tips.all(tip => layout.hexagon(tip).all(point => point.x.is_finite() and point.y.is_finite()))
+}
+
+test "a layout is too large from the first size at which a corner isn't finite" (x: i8, y: i8) {
+  orientation = each(Orientation.all)
+  origin = Point { x: F64(x), y: F64(y) } / 128.0 * F64.max_value()
+
+  // Positive floats are in the order of their bits, so this ends with two that are adjacent.
+  var fits = 1.0, overflows = F64.infinity()
+  while fits.bits() + 1 < overflows.bits() {
+    size = F64.from_bits((fits.bits() + overflows.bits()) / 2)
+    if has_finite_tips(Layout { orientation, size, origin }) {
+      fits = size
+    } else {
+      overflows = size
+    }
+  }
+
+  expect Layout(orientation, fits, origin) succeeds
+  expect Layout(orientation, overflows, origin) fails :too_large
+}
+
+test "a refusal says what's wrong with the layout" {
+  expect "{BadLayout.size_not_positive}".contains("above zero")
+  expect "{BadLayout.origin_not_finite}".contains("origin has to be finite")
+  expect "{BadLayout.too_large}".contains("no finite position")
+}
+
 test "in any layout, every corner has a finite position" (size: F64, origin: Point, cell: Cell) {
   layout = Layout(each(Orientation.all), size, origin) catch _ { return }
   expect layout.hexagon(cell).all(point => point.x.is_finite() and point.y.is_finite())
