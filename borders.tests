@@ -1,4 +1,4 @@
-type Exponent = Int where -6 <= it <= 6
+type Exponent = Int where -300 <= it <= 289
 type Distant = Int where -100_000_000 <= it <= 100_000_000
 
 // A layout whose origin is up to 10^8 cell sizes from (0, 0) on each axis.
@@ -22,9 +22,9 @@ test "a position belongs to the cell with the nearest center" (setup: Setup, x: 
   layout = setup.layout()
   position =
     layout.origin + Point { x: F64(x % 100_000), y: F64(y % 100_000) } / 9973.0 * layout.size
-  away = (layout.center(layout.cell_at(position)) - position).length()
+  away = ((layout.center(layout.cell_at(position)) - position) / layout.size).length()
   for cell in Cell(0, 0).range(15).cells() {
-    expect away <= (layout.center(cell) - position).length() + 2e-6 * layout.size
+    expect away <= ((layout.center(cell) - position) / layout.size).length() + 2e-6
   }
 }
 
@@ -61,6 +61,27 @@ type Remote = Int where -10_000_000_000_000 <= it <= 10_000_000_000_000
 test "a cell's center leads back to it" (setup: Setup, q: Remote, r: Remote) {
   layout = setup.layout()
   expect layout.cell_at(layout.center(Cell(q, r))) == Cell(q, r)
+}
+
+test "a center leads back to its cell when the origin is remote too" (
+  setup: Setup,
+  origin: (Remote, Remote),
+  q: Remote,
+  r: Remote,
+) {
+  smallest = F64.from_bits(1)
+  size = each(setup.layout().size, smallest, smallest * (F64(setup.digits) + 2.0))
+  layout = Layout(setup.orientation, size, Point { x: F64(origin.0), y: F64(origin.1) } * size)
+  expect layout.cell_at(layout.center(Cell(q, r))) == Cell(q, r)
+}
+
+test "with an origin far beyond that, neighbors share a center, so only one is found" {
+  layout = Layout(:pointy, 1.0, Point { x: 1e17, y: 0.0 })
+  expect layout.center(Cell(1, 0)) == layout.center(Cell(0, 0))
+  expect layout.cell_at(layout.center(Cell(1, 0))) == Cell(0, 0)
+
+  // The next F64 is 16 to the right, and it still belongs to the nearest cell.
+  expect layout.cell_at(Point { x: 1e17 + 16.0, y: 0.0 }) == Cell(9, 0)
 }
 
 test "a position has a cell unless it's beyond the grid" (orientation: Orientation, point: Point) {
