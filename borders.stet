@@ -19,12 +19,20 @@ const max_band = 2 * grid_radius + 2
 // Returns the cell whose center is nearest. On a border, that's the cell whose center is lowest on
 // the screen, and then the one on the right. A position that isn't finite is off the grid.
 pub fn Layout.cell_at(self, position: Point) -> Cell fails OffGrid {
+  (toward_0, toward_2) = @measures(position)
+  cell_with_measures(toward_0, toward_2)
+}
+
+// Returns a position's measures in directions 0 and 2.
+fn Layout.measures(self, position: Point) -> (F64, F64) {
   point = (position - @origin) / @size
-  (toward_0, toward_2) = match @orientation {
+  match @orientation {
     :pointy => (2.0 * point.x / sqrt_3, point.y - point.x / sqrt_3)
     :flat => (point.y / sqrt_3 + point.x, point.y / sqrt_3 - point.x)
   }
+}
 
+fn cell_with_measures(toward_0: F64, toward_2: F64) -> Cell fails OffGrid {
   // The measure in direction 1 is the sum of the other two. If it were rounded by itself, the three
   // could disagree near a corner.
   (band_0, rest_0) = split(toward_0 + nudge)
@@ -33,6 +41,9 @@ pub fn Layout.cell_at(self, position: Point) -> Cell fails OffGrid {
 }
 
 fn split(measure: F64) -> (Band, F64) fails OffGrid {
+  claim if measure.abs() <= 2e14 { succeeds and F64(result.0) == measure.floor() }
+  claim if measure.abs() <= 2e14 { succeeds and is_split(measure, result.0, result.1) }
+
   whole = measure.floor()
   band = whole.to_int(-max_band, max_band) else fail OffGrid {}
   (band, measure - whole)
@@ -63,4 +74,22 @@ pub proof fn every_point_has_an_owner(q: Int, r: Int, scale: Int, band_0: Band, 
   claim every cell: Cell {
     if cell.owns(q, r, scale) { cell_with_triangle(band_0, band_2, has_carry) == cell }
   }
+}
+
+// Whether the point is within `sizes` cell sizes of (0, 0) on each axis. The limits on the size are
+// the prover's, which only follows floats below 1e60.
+pub spec fn Layout.is_within(self, point: Point, sizes: F64) -> Bool {
+  1e-30 <= @size <= 1e30 and point.x.abs() <= sizes * @size and point.y.abs() <= sizes * @size
+}
+
+pub proof fn a_center_leads_back(layout: Layout, cell: Cell) {
+  require layout.is_within(layout.origin, 1e13)
+  require cell.q.abs() <= 10_000_000_000_000, cell.r.abs() <= 10_000_000_000_000
+
+  claim layout.cell_at(layout.center(cell)) == cell
+
+  (toward_0, toward_2) = layout.measures(layout.center(cell))
+  a_center_has_nearly_whole_measures(layout, cell)
+  measures_find_a_near_owner(toward_0, toward_2)
+  a_center_has_one_near_owner(toward_0, toward_2, cell, cell_with_measures(toward_0, toward_2))
 }

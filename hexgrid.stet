@@ -10,4 +10,4 @@ must not panic
 must terminate
 
 part cells, symmetry, staggered, ranges, rings, corners, layout, borders, lines, tracing, outlines
-part proofs/lines, proofs/tracing
+part proofs/borders, proofs/lines, proofs/tracing

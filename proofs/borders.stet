@@ -1,0 +1,174 @@
+// Lemmas about rounding, for borders.stet.
+part of hexgrid
+
+// Whether an F64 holds the number exactly, with room to spare.
+spec fn is_small(whole: Int) -> Bool { -300_000_000_000_000 <= whole <= 300_000_000_000_000 }
+
+spec fn is_split(measure: F64, band: Int, rest: F64) -> Bool {
+  is_small(band) and 0.0 <= rest <= 1.0 and (measure - F64(band) - rest).abs() <= 1e-9
+}
+
+// The most that the nudge and its rounding can change a measure of up to 1e14.
+spec fn slack(measure: F64) -> F64 {
+  if measure.abs() <= 4e8 { 7.5e-7 } else { 0.04 }
+}
+
+// Whether the point with these measures is in the cell, give or take their slack. A gap is how far
+// a measure is from that of the cell's center.
+spec fn nearly_owns(cell: Cell, toward_0: F64, toward_2: F64) -> Bool {
+  if not is_small(2 * cell.q + cell.r) or not is_small(cell.r - cell.q) { return false }
+  (gap_0, gap_2) = (toward_0 - F64(2 * cell.q + cell.r), toward_2 - F64(cell.r - cell.q))
+  reach = 1.000000001 + slack(toward_0) + slack(toward_2)
+  gap_0.abs() <= reach and (gap_0 + gap_2).abs() <= reach and gap_2.abs() <= reach
+}
+
+proof fn measures_find_a_near_owner(toward_0: F64, toward_2: F64) {
+  require toward_0.abs() <= 1e14, toward_2.abs() <= 1e14
+
+  claim nearly_owns(cell_with_measures(toward_0, toward_2), toward_0, toward_2)
+
+  (band_0, rest_0) = split(toward_0 + nudge)
+  (band_2, rest_2) = split(toward_2 + nudge)
+  cell = cell_with_triangle(band_0, band_2, rest_0 + rest_2 >= 1.0)
+  prove cell_with_measures(toward_0, toward_2) == cell
+  (whole_0, whole_2) = (2 * cell.q + cell.r, cell.r - cell.q)
+
+  // Each of the center's measures is at one end of its band.
+  prove 0 <= whole_0 - band_0 <= 1 and 0 <= whole_2 - band_2 <= 1
+  prove 0 <= whole_0 + whole_2 - band_0 - band_2 - Int(rest_0 + rest_2 >= 1.0) <= 1
+  rest_gives_the_gap(toward_0, band_0, rest_0, whole_0)
+  rest_gives_the_gap(toward_2, band_2, rest_2, whole_2)
+  gaps_add_up(
+    Gap {
+      size: toward_0 - F64(whole_0),
+      rest: rest_0,
+      is_before: whole_0 != band_0,
+      error: slack(toward_0),
+    },
+    Gap {
+      size: toward_2 - F64(whole_2),
+      rest: rest_2,
+      is_before: whole_2 != band_2,
+      error: slack(toward_2),
+    },
+  )
+}
+
+// A gap is about what `split` left over, or 1 less if the point comes before the center.
+spec data Gap { size: F64, rest: F64, is_before: Bool, error: F64 }
+
+spec fn is_gap(gap: Gap) -> Bool {
+  gap.size.abs() <= 2.0
+    and 0.0 <= gap.rest <= 1.0
+    and 0.0 <= gap.error <= 0.04
+    and if gap.is_before {
+      (gap.size - gap.rest + 1.0).abs() <= gap.error
+    } else {
+      (gap.size - gap.rest).abs() <= gap.error
+    }
+}
+
+proof fn rest_gives_the_gap(measure: F64, band: Int, rest: F64, whole: Int) {
+  require measure.abs() <= 1e14, is_split(measure + nudge, band, rest), 0 <= whole - band <= 1
+
+  claim is_small(whole)
+  claim is_gap(Gap {
+    size: measure - F64(whole),
+    rest,
+    is_before: whole != band,
+    error: slack(measure),
+  })
+
+  prove is_small(whole)
+  prove (measure + nudge - F64(band)).abs() <= 2.0
+  prove (measure - F64(band)).abs() <= 2.0
+  prove (measure - F64(whole)).abs() <= 2.0
+  prove (measure - F64(band) - rest).abs() <= 0.013
+  prove if measure.abs() <= 4e8 { (measure - F64(band) - rest).abs() <= 6e-7 }
+}
+
+proof fn gaps_add_up(a: Gap, b: Gap) {
+  require is_gap(a), is_gap(b)
+  require 0 <= Int(a.is_before) + Int(b.is_before) - Int(a.rest + b.rest >= 1.0) <= 1
+
+  spec reach = 1.000000001 + a.error + b.error
+
+  claim a.size.abs() <= reach, b.size.abs() <= reach, (a.size + b.size).abs() <= reach
+
+  prove if a.is_before and b.is_before {
+    a.rest + b.rest >= 1.0 and (a.size + b.size).abs() <= reach
+  }
+
+  prove if not a.is_before and not b.is_before {
+    a.rest + b.rest < 1.0 and (a.size + b.size).abs() <= reach
+  }
+}
+
+spec fn is_near_whole(measure: F64, whole: Int) -> Bool {
+  is_small(whole) and measure.abs() <= 1e14 and (measure - F64(whole)).abs() <= 0.3
+}
+
+spec fn is_in_reach(coordinate: Int) -> Bool {
+  -10_000_000_000_000 <= coordinate <= 10_000_000_000_000
+}
+
+proof fn a_center_has_nearly_whole_measures(layout: Layout, cell: Cell) {
+  require layout.is_within(layout.origin, 1e13), is_in_reach(cell.q), is_in_reach(cell.r)
+
+  spec measures = layout.measures(layout.center(cell))
+
+  claim is_near_whole(measures.0, 2 * cell.q + cell.r), is_near_whole(measures.1, cell.r - cell.q)
+
+  (q, r) = (cell.q, cell.r)
+  center = layout.center(cell)
+  point = (center - layout.origin) / layout.size
+  if layout.orientation == :pointy {
+    prove (2 * (3 * q) + 3 * r) / 3 == 2 * q + r
+    prove identical(center.x, layout.origin.x + F64(2 * q + r) * sqrt_3 / 2.0 * layout.size)
+    prove identical(center.y, layout.origin.y + F64(3 * r) / 2.0 * layout.size)
+    prove (point.x - F64(2 * q + r) * sqrt_3 / 2.0).abs() <= 0.05
+    prove (point.y - F64(3 * r) / 2.0).abs() <= 0.05
+    near_a_pointy_center(point.x, point.y, q, r)
+  } else {
+    prove (3 * q + 2 * (3 * r)) / 3 == q + 2 * r
+    prove identical(center.y, layout.origin.y + F64(q + 2 * r) * sqrt_3 / 2.0 * layout.size)
+    prove identical(center.x, layout.origin.x + F64(3 * q) / 2.0 * layout.size)
+    prove (point.y - F64(q + 2 * r) * sqrt_3 / 2.0).abs() <= 0.05
+    prove (point.x - F64(3 * q) / 2.0).abs() <= 0.05
+    near_a_flat_center(point.x, point.y, q, r)
+  }
+}
+
+proof fn near_a_pointy_center(x: F64, y: F64, q: Int, r: Int) {
+  require is_in_reach(q), is_in_reach(r), x.abs() <= 3e13, y.abs() <= 3e13
+  require (x - F64(2 * q + r) * sqrt_3 / 2.0).abs() <= 0.05, (y - F64(3 * r) / 2.0).abs() <= 0.05
+
+  claim is_near_whole(2.0 * x / sqrt_3, 2 * q + r), is_near_whole(y - x / sqrt_3, r - q)
+}
+
+proof fn near_a_flat_center(x: F64, y: F64, q: Int, r: Int) {
+  require is_in_reach(q), is_in_reach(r), x.abs() <= 3e13, y.abs() <= 3e13
+  require (y - F64(q + 2 * r) * sqrt_3 / 2.0).abs() <= 0.05, (x - F64(3 * q) / 2.0).abs() <= 0.05
+
+  claim is_near_whole(y / sqrt_3 + x, 2 * q + r), is_near_whole(y / sqrt_3 - x, r - q)
+}
+
+proof fn a_center_has_one_near_owner(toward_0: F64, toward_2: F64, cell: Cell, owner: Cell) {
+  require is_near_whole(toward_0, 2 * cell.q + cell.r), is_near_whole(toward_2, cell.r - cell.q)
+  require nearly_owns(owner, toward_0, toward_2)
+
+  claim owner == cell
+
+  near_wholes(toward_0, 2 * cell.q + cell.r, 2 * owner.q + owner.r)
+  near_wholes(toward_2, cell.r - cell.q, owner.r - owner.q)
+}
+
+proof fn near_wholes(measure: F64, a: Int, b: Int) {
+  require is_near_whole(measure, a), is_small(b), (measure - F64(b)).abs() <= 1.1
+
+  claim -1 <= a - b <= 1
+  claim if a - b == 1 { measure - F64(b) >= 0.6 }
+  claim if a - b == -1 { measure - F64(b) <= -0.6 }
+
+  prove -1.5 <= F64(a) - F64(b) <= 1.5
+}
