@@ -82,6 +82,34 @@ pub spec fn Layout.is_within(self, point: Point, sizes: F64) -> Bool {
   1e-30 <= @size <= 1e30 and point.x.abs() <= sizes * @size and point.y.abs() <= sizes * @size
 }
 
+// Whether the point is in a regular hexagon of size 1 around (0, 0), with a point at its top, or at
+// most three millionths beyond its sides.
+pub spec fn is_in_hexagon(x: F64, y: F64) -> Bool {
+  cos_30 = 0.8660254037844386
+  reach = cos_30 + 3e-6
+  x.abs() <= reach
+    and (cos_30 * y + 0.5 * x).abs() <= reach
+    and (cos_30 * y - 0.5 * x).abs() <= reach
+}
+
+pub proof fn a_position_is_in_its_cell(layout: Layout, position: Point) {
+  require layout.is_within(layout.origin, 1e8), layout.is_within(position, 1e8)
+
+  claim layout.cell_at(position) succeeds
+  claim if layout.cell_at(position) returns cell {
+    away = (position - layout.center(cell)) / layout.size
+    match layout.orientation {
+      :pointy => is_in_hexagon(away.x, away.y)
+      :flat => is_in_hexagon(away.y, away.x)
+    }
+  }
+
+  (toward_0, toward_2) = layout.measures(position)
+  near_positions_have_small_measures(layout, position)
+  measures_find_a_near_owner(toward_0, toward_2)
+  a_near_owner_has_the_position(layout, position, cell_with_measures(toward_0, toward_2))
+}
+
 pub proof fn a_center_leads_back(layout: Layout, cell: Cell) {
   require layout.is_within(layout.origin, 1e13)
   require cell.q.abs() <= 10_000_000_000_000, cell.r.abs() <= 10_000_000_000_000

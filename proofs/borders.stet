@@ -172,3 +172,122 @@ proof fn near_wholes(measure: F64, a: Int, b: Int) {
 
   prove -1.5 <= F64(a) - F64(b) <= 1.5
 }
+
+proof fn near_positions_have_small_measures(layout: Layout, position: Point) {
+  require layout.is_within(layout.origin, 1e8), layout.is_within(position, 1e8)
+
+  spec point = (position - layout.origin) / layout.size
+
+  claim point.x.abs() <= 2.1e8, point.y.abs() <= 2.1e8
+  claim layout.measures(position).0.abs() <= 4e8, layout.measures(position).1.abs() <= 4e8
+
+  prove point.x.abs() <= 2.1e8 and point.y.abs() <= 2.1e8
+}
+
+proof fn a_near_owner_has_the_position(layout: Layout, position: Point, cell: Cell) {
+  require layout.is_within(layout.origin, 1e8), layout.is_within(position, 1e8)
+  require nearly_owns(cell, layout.measures(position).0, layout.measures(position).1)
+
+  spec away = (position - layout.center(cell)) / layout.size
+
+  claim if layout.orientation == :pointy {
+    is_in_hexagon(away.x, away.y)
+  } else {
+    is_in_hexagon(away.y, away.x)
+  }
+
+  (q, r) = (cell.q, cell.r)
+  (origin, size) = (layout.origin, layout.size)
+  point = (position - origin) / size
+  near_positions_have_small_measures(layout, position)
+  if layout.orientation == :pointy {
+    (x, y) = (F64(2 * q + r) * sqrt_3 / 2.0, F64(3 * r) / 2.0)
+    prove (2 * (3 * q) + 3 * r) / 3 == 2 * q + r
+    prove identical(away.x, (position.x - (origin.x + x * size)) / size)
+    prove identical(away.y, (position.y - (origin.y + y * size)) / size)
+    in_a_pointy_cell(point.x, point.y, cell)
+    scaling_commutes(position.x, origin.x, size, x)
+    scaling_commutes(position.y, origin.y, size, y)
+    still_in_the_hexagon(point.x - x, point.y - y, away.x, away.y)
+  } else {
+    (x, y) = (F64(3 * q) / 2.0, F64(q + 2 * r) * sqrt_3 / 2.0)
+    prove (3 * q + 2 * (3 * r)) / 3 == q + 2 * r
+    prove identical(away.x, (position.x - (origin.x + x * size)) / size)
+    prove identical(away.y, (position.y - (origin.y + y * size)) / size)
+    in_a_flat_cell(point.x, point.y, cell)
+    scaling_commutes(position.x, origin.x, size, x)
+    scaling_commutes(position.y, origin.y, size, y)
+    still_in_the_hexagon(point.y - y, point.x - x, away.y, away.x)
+  }
+}
+
+// This is `is_in_hexagon`, with room left for more rounding.
+spec fn is_well_in_hexagon(x: F64, y: F64) -> Bool {
+  cos_30 = 0.8660254037844386
+  reach = cos_30 + 2.4e-6
+  x.abs() <= reach
+    and y.abs() <= 2.0
+    and (cos_30 * y + 0.5 * x).abs() <= reach
+    and (cos_30 * y - 0.5 * x).abs() <= reach
+}
+
+proof fn in_a_pointy_cell(x: F64, y: F64, cell: Cell) {
+  require x.abs() <= 2.1e8, y.abs() <= 2.1e8, nearly_owns(cell, 2.0 * x / sqrt_3, y - x / sqrt_3)
+
+  spec center_x = F64(2 * cell.q + cell.r) * sqrt_3 / 2.0
+  spec center_y = F64(3 * cell.r) / 2.0
+
+  claim center_x.abs() <= 2.2e8, center_y.abs() <= 2.2e8
+  claim is_well_in_hexagon(x - center_x, y - center_y)
+
+  gaps_are_tight(2.0 * x / sqrt_3, y - x / sqrt_3, cell)
+  prove center_x.abs() <= 2.2e8 and center_y.abs() <= 2.2e8
+  prove (x - center_x).abs() <= 2.0 and (y - center_y).abs() <= 2.0
+}
+
+proof fn in_a_flat_cell(x: F64, y: F64, cell: Cell) {
+  require x.abs() <= 2.1e8, y.abs() <= 2.1e8, nearly_owns(cell, y / sqrt_3 + x, y / sqrt_3 - x)
+
+  spec center_x = F64(3 * cell.q) / 2.0
+  spec center_y = F64(cell.q + 2 * cell.r) * sqrt_3 / 2.0
+
+  claim center_x.abs() <= 2.2e8, center_y.abs() <= 2.2e8
+  claim is_well_in_hexagon(y - center_y, x - center_x)
+
+  gaps_are_tight(y / sqrt_3 + x, y / sqrt_3 - x, cell)
+  prove center_x.abs() <= 2.2e8 and center_y.abs() <= 2.2e8
+  prove (x - center_x).abs() <= 2.0 and (y - center_y).abs() <= 2.0
+}
+
+proof fn gaps_are_tight(toward_0: F64, toward_2: F64, cell: Cell) {
+  require toward_0.abs() <= 4e8, toward_2.abs() <= 4e8, nearly_owns(cell, toward_0, toward_2)
+
+  spec gap_0 = toward_0 - F64(2 * cell.q + cell.r)
+  spec gap_2 = toward_2 - F64(cell.r - cell.q)
+
+  claim gap_0.abs() <= 1.0000016, (gap_0 + gap_2).abs() <= 1.0000016, gap_2.abs() <= 1.0000016
+  claim -420_000_000 <= cell.q <= 420_000_000, -420_000_000 <= cell.r <= 420_000_000
+
+  prove gap_0.abs() <= 1.0000016 and gap_2.abs() <= 1.0000016
+  prove F64(2 * cell.q + cell.r).abs() <= 4.1e8 and F64(cell.r - cell.q).abs() <= 4.1e8
+  prove -420_000_000 <= 2 * cell.q + cell.r <= 420_000_000
+  prove -420_000_000 <= cell.r - cell.q <= 420_000_000
+}
+
+// On one axis, it hardly matters whether the center is subtracted in pixels or in cell sizes.
+proof fn scaling_commutes(position: F64, origin: F64, size: F64, center: F64) {
+  require 1e-30 <= size <= 1e30, position.abs() <= 1e8 * size, origin.abs() <= 1e8 * size
+  require center.abs() <= 2.2e8, ((position - origin) / size - center).abs() <= 2.0
+
+  spec away = (position - (origin + center * size)) / size
+
+  claim (away - ((position - origin) / size - center)).abs() <= 4e-7
+  claim away.abs() <= 3.0
+}
+
+proof fn still_in_the_hexagon(x: F64, y: F64, near_x: F64, near_y: F64) {
+  require is_well_in_hexagon(x, y), near_x.abs() <= 3.0, near_y.abs() <= 3.0
+  require (near_x - x).abs() <= 4e-7, (near_y - y).abs() <= 4e-7
+
+  claim is_in_hexagon(near_x, near_y)
+}
