@@ -22,3 +22,8 @@ pub fn Cell.corners(self) -> [Corner; 6] {
 }
 
 fn previous(direction: Direction) -> Direction { (direction + 5) % 6 }
+
+// Whether `a` is `b`, or comes before it in order of r and then q.
+pub spec fn is_no_later(a: Corner, b: Corner) -> Bool {
+  a.r_thirds < b.r_thirds or (a.r_thirds == b.r_thirds and a.q_thirds <= b.q_thirds)
+}

@@ -32,10 +32,9 @@ fn Side.next(self, filled: Set<Cell>) -> Side {
 fn closed_walks(filled: Set<Cell>) -> List<List<Side>> {
   claim every walk in result { is_closed_walk(walk, filled) }
   claim every side: Side { times_walked(result, side) == Int(is_exposed(side, filled)) }
+  claim are_walks_in_order(result)
 
-  var sides = exposed_sides(filled)
-  sides.sort_by(side => (side.start().r_thirds, side.start().q_thirds))
-
+  sides = in_corner_order(exposed_sides(filled))
   var unwalked = Set.of(sides), walks = List<List<Side>>()
   for at, start in sides {
     invariant has_whole_walks(unwalked, filled)
@@ -44,10 +43,27 @@ fn closed_walks(filled: Set<Cell>) -> List<List<Side>> {
       times_walked(walks, side) + Int(unwalked.has(side)) == Int(is_exposed(side, filled))
     }
 
+    invariant every walk in walks { is_closed_walk(walk, filled) }
+    invariant are_walks_in_order(walks)
+    invariant every walk in walks {
+      at > 0 and is_no_later(walk[0].start(), sides[at - 1].start())
+    }
+
+    prove every side in unwalked { is_no_later(start.start(), side.start()) }
     if unwalked.has(start) { walks.push(walk_from(start, filled, edit unwalked)) }
   }
 
   walks
+}
+
+fn in_corner_order(take sides: List<Side>) -> List<Side> {
+  claim every side: Side { result.has(side) == (old sides).has(side) }
+  claim every j in 0..result.size {
+    every i in 0..j { is_no_later(result[i].start(), result[j].start()) }
+  }
+
+  sides.sort_by(side => (side.start().r_thirds, side.start().q_thirds))
+  sides
 }
 
 fn exposed_sides(filled: Set<Cell>) -> List<Side> {
@@ -79,6 +95,7 @@ fn walk_from(start: Side, filled: Set<Cell>, edit unwalked: Set<Side>) -> List<S
   proved require unwalked.has(start) and has_whole_walks(unwalked, filled)
 
   claim is_closed_walk(result, filled) and not unwalked.has(start)
+  claim result[0] == start and every side in result { (old unwalked).has(side) }
   claim has_whole_walks(unwalked, filled)
   claim every side: Side {
     result.count_of(side) + Int(unwalked.has(side)) == Int((old unwalked).has(side))
@@ -117,10 +134,21 @@ spec fn is_exposed(side: Side, filled: Set<Cell>) -> Bool {
 
 spec fn is_closed_walk(walk: [Side], filled: Set<Cell>) -> Bool {
   walk.size > 0
+    and (every side in walk { is_exposed(side, filled) })
     and walk[walk.size - 1].next(filled) == walk[0]
     and every i in 1..walk.size { walk[i - 1].next(filled) == walk[i] }
 }
 
 spec fn times_walked(walks: [List<Side>], side: Side) -> Int {
   walks.sum(walk => walk.count_of(side))
+}
+
+spec fn starts_at_first_corner(walk: [Side]) -> Bool {
+  walk.size > 0 and every side in walk { is_no_later(walk[0].start(), side.start()) }
+}
+
+spec fn are_walks_in_order(walks: [List<Side>]) -> Bool {
+  (every walk in walks { starts_at_first_corner(walk) }) and every j in 0..walks.size {
+    every i in 0..j { is_no_later(walks[i][0].start(), walks[j][0].start()) }
+  }
 }
