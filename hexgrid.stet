@@ -9,5 +9,6 @@ import vectors { Vec2 }
 must not panic
 must terminate
 
-part cells, symmetry, staggered, ranges, rings, corners, layout, borders, lines, tracing, outlines
-part proofs/borders, proofs/lines, proofs/tracing
+part cells, symmetry, staggered, ranges, rings, corners, layout, borders, lines
+part tracing, groups, outlines
+part proofs/borders, proofs/lines, proofs/tracing, proofs/groups

@@ -27,20 +27,3 @@ pub fn outlines(cells: [Cell]) -> List<Outline> {
 
   found
 }
-
-// Takes `start` and all that's connected to it out of the set, and returns them.
-fn remove_group(start: Cell, edit cells: Set<Cell>) -> List<Cell> {
-  var group = List<Cell>(), waiting: List<Cell> = [start]
-  cells.swap_remove(start)
-  while waiting.pop() is some(cell) {
-    decreases waiting.size + cells.size
-
-    group.push(cell)
-    for direction in 0..6 {
-      neighbor = Side { cell, direction }.across(cells) else continue
-      if cells.swap_remove(neighbor) { waiting.push(neighbor) }
-    }
-  }
-
-  group
-}
