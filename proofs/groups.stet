@@ -86,3 +86,67 @@ proof fn no_route_leaves(group: [Cell], a: Cell, b: Cell, filled: Set<Cell>) {
     prove every i in 0..route.cells.size { group.has(route.cells[i]) }
   }
 }
+
+proof fn connections_go_both_ways(a: Cell, b: Cell, filled: Set<Cell>) {
+  require are_connected(a, b, filled)
+
+  claim are_connected(b, a, filled) and filled.has(a) and filled.has(b)
+
+  prove every route: Route {
+    if is_route(route.cells, a, b, filled) { are_connected(b, a, filled) }
+  } by {
+    a_route_connects(Route { cells: route.cells.reversed() }, b, a, filled)
+  }
+}
+
+proof fn connections_join(a: Cell, b: Cell, c: Cell, filled: Set<Cell>) {
+  require are_connected(a, b, filled), are_connected(b, c, filled)
+
+  claim are_connected(a, c, filled)
+
+  prove every route: Route {
+    if is_route(route.cells, b, c, filled) { are_connected(a, c, filled) }
+  } by {
+    prove every i in 0..route.cells.size { are_connected(a, route.cells[i], filled) } by {
+      if i > 0 {
+        a_step_keeps_a_connection(a, route.cells[i - 1], route.cells[i], filled)
+      }
+    }
+  }
+}
+
+proof fn connected_cells_share_a_group(a: Cell, b: Cell, other: Cell, filled: Set<Cell>) {
+  require are_connected(a, b, filled)
+
+  claim are_connected(other, a, filled) == are_connected(other, b, filled)
+
+  connections_go_both_ways(a, b, filled)
+  if are_connected(other, a, filled) { connections_join(other, a, b, filled) }
+  if are_connected(other, b, filled) { connections_join(other, b, a, filled) }
+}
+
+// Taking other groups out of a set doesn't change this one.
+proof fn a_group_stands_alone(a: Cell, b: Cell, left: Set<Cell>, filled: Set<Cell>) {
+  require every cell in left { filled.has(cell) }
+  require every cell: Cell {
+    if are_connected(a, cell, filled) { left.has(cell) }
+  }
+
+  claim are_connected(a, b, left) == are_connected(a, b, filled)
+
+  prove every route: Route {
+    if is_route(route.cells, a, b, left) { are_connected(a, b, filled) }
+  } by {
+    a_route_connects(route, a, b, filled)
+  }
+
+  prove every route: Route {
+    if is_route(route.cells, a, b, filled) { are_connected(a, b, left) }
+  } by {
+    prove every i, cell in route.cells { left.has(cell) } by {
+      a_route_connects(Route { cells: route.cells[..i + 1] }, a, cell, filled)
+    }
+
+    a_route_connects(route, a, b, left)
+  }
+}
