@@ -11,4 +11,4 @@ must terminate
 
 part cells, symmetry, staggered, ranges, rings, corners, layout, borders, lines
 part tracing, groups, outlines
-part proofs/borders, proofs/lines, proofs/tracing, proofs/groups, proofs/outlines
+part proofs/borders, proofs/lines, proofs/tracing, proofs/groups, proofs/outlines, proofs/windings

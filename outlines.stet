@@ -10,11 +10,17 @@ pub data Outline { outer: List<Corner>, holes: List<List<Corner>> }
 // the cells and any repeats make no difference: each border starts at its first corner in order of
 // r and then q, and outlines and holes are in the order of those corners.
 pub fn outlines(cells: [Cell]) -> List<Outline> {
-  claim are_in_order(result.map(outline => outline.outer))
-  claim every outline in result { are_in_order(outline.borders()) }
+  // Together, they go once around each of the cells, and around no others.
+  claim every cell: Cell {
+    result.sum(outline => outline.windings(cell)) == Int(cells.has(cell))
+  }
+
   claim every outline in result {
     any cell in cells { outline.traces_group_of(cell, Set.of(cells)) }
   }
+
+  claim are_in_order(result.map(outline => outline.outer))
+  claim every outline in result { are_in_order(outline.borders()) }
 
   filled = Set.of(cells)
   walks = closed_walks(filled)
@@ -46,6 +52,12 @@ pub fn outlines(cells: [Cell]) -> List<Outline> {
   }
 
   proof finished_outlines_trace_their_groups(found, walks, roots, filled)
+  proof finished_outlines_enclose_the_set(
+    found,
+    Grouping { outline_of, ungrouped, roots },
+    walks,
+    filled,
+  )
   found
 }
 
@@ -119,5 +131,42 @@ spec fn Side.edge(self) -> (Corner, Corner) {
 spec fn are_sides_of_group(sides: [Side], cell: Cell, filled: Set<Cell>) -> Bool {
   every side: Side {
     sides.count_of(side) == Int(is_exposed(side, filled) and are_connected(cell, side.cell, filled))
+  }
+}
+
+// How many times the outline goes clockwise around the cell's center, less counterclockwise. This
+// looks only at the corners, as a program that fills polygons would.
+pub spec fn Outline.windings(self, cell: Cell) -> Int {
+  opaque
+  edges_of(@borders()).sum(edge => crossings(edge, cell))
+}
+
+// 1 if the edge crosses the ray from the cell's center in direction 0 clockwise, and -1 if it does
+// so counterclockwise. A side that crosses a row of centers does so at its own middle.
+spec fn crossings(edge: (Corner, Corner), cell: Cell) -> Int {
+  (from, to) = edge
+  if from.q_thirds + to.q_thirds <= 6 * cell.q { return 0 }
+  Int(from.r_thirds < 3 * cell.r < to.r_thirds) - Int(to.r_thirds < 3 * cell.r < from.r_thirds)
+}
+
+// So the holes of an outline take away all that its outer border has beyond its own group.
+pub proof fn an_outline_encloses_its_group(
+  outline: Outline,
+  member: Cell,
+  cell: Cell,
+  filled: Set<Cell>,
+) {
+  require outline.traces_group_of(member, filled)
+
+  claim outline.windings(cell) == Int(are_connected(member, cell, filled))
+
+  prove every traced: Traced {
+    if edges_of(outline.borders()) == traced.sides.map(side => side.edge())
+        and are_sides_of_group(traced.sides, member, filled) {
+      outline.windings(cell) == Int(are_connected(member, cell, filled))
+    }
+  } by {
+    exposed_sides_enclose_the_group(traced.sides, member, cell, filled)
+    prove outline.windings(cell) == windings_of(traced.sides, cell)
   }
 }
