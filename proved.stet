@@ -10,9 +10,9 @@ pub fn after_six_turns(cell: Cell, center: Cell, turns: Int) -> Cell {
 }
 
 pub proof fn turns_keep_distances(a: Cell, b: Cell, center: Cell, turns: Int) {
-  require has_room_to_turn(a, center), has_room_to_turn(b, center)
-
-  claim a.turned(center, turns).distance(b.turned(center, turns)) == a.distance(b)
+  claim if a.turned(center, turns) returns new_a and b.turned(center, turns) returns new_b {
+    new_a.distance(new_b) == a.distance(b)
+  }
 }
 
 pub proof fn two_reflections_restore(cell: Cell, center: Cell, axis: Axis) {
@@ -20,9 +20,9 @@ pub proof fn two_reflections_restore(cell: Cell, center: Cell, axis: Axis) {
 }
 
 pub proof fn reflections_keep_distances(a: Cell, b: Cell, center: Cell, axis: Axis) {
-  require has_room_to_turn(a, center), has_room_to_turn(b, center)
-
-  claim a.mirrored(center, axis).distance(b.mirrored(center, axis)) == a.distance(b)
+  claim if a.mirrored(center, axis) returns new_a and b.mirrored(center, axis) returns new_b {
+    new_a.distance(new_b) == a.distance(b)
+  }
 }
 
 pub proof fn no_two_offsets_share_a_cell(offset: Offset, stagger: Stagger) {

@@ -17,6 +17,12 @@ pub fn Cell.turned(self, center: Cell, turns: Int) -> Cell fails OffGrid {
   // One turn makes an equilateral triangle with the center.
   claim if succeeds and turns == 1 { @distance(result) == @distance(center) }
 
+  // Each direction moves on by `turns`, and it only fails if that leads off the grid.
+  spec image = redirected(self, center, turns, turns + 1)
+
+  claim fails == not is_on_grid(image.0, image.1)
+  claim if succeeds { (result.q, result.r) == image }
+
   center.plus_turned(@q - center.q, @r - center.r, turns.floor_mod(6))
 }
 
@@ -25,6 +31,12 @@ pub fn Cell.mirrored(self, center: Cell, axis: Axis) -> Cell fails OffGrid {
   claim if has_room_to_turn(self, center) { succeeds }
   claim if succeeds { center.distance(result) == center.distance(self) }
   claim if succeeds { (result == self) == is_on_mirror(self, center, axis) }
+
+  // Each direction swaps with the one that's as far from the mirror on its other hand.
+  spec image = redirected(self, center, axis.angle(), axis.angle() - 1)
+
+  claim fails == not is_on_grid(image.0, image.1)
+  claim if succeeds { (result.q, result.r) == image }
 
   // Reflect it in the mirror through side 0, and then turn it by twice the angle between the two.
   turns = match axis {
@@ -53,6 +65,7 @@ fn Cell.plus_turned(self, q: Difference, r: Difference, turns: Direction) -> Cel
 // Turns a group of cells as `Cell.turned` does, and keeps their order.
 pub fn turn(cells: [Cell], center: Cell, turns: Int) -> List<Cell> fails OffGrid {
   claim if every cell in cells { has_room_to_turn(cell, center) } { succeeds }
+  claim if every cell in cells { cell.turned(center, turns) succeeds } { succeeds }
   claim if succeeds {
     result.size == cells.size and every i, cell in cells { result[i] == cell.turned(center, turns) }
   }
@@ -63,6 +76,7 @@ pub fn turn(cells: [Cell], center: Cell, turns: Int) -> List<Cell> fails OffGrid
 // Reflects a group of cells as `Cell.mirrored` does, and keeps their order.
 pub fn mirror(cells: [Cell], center: Cell, axis: Axis) -> List<Cell> fails OffGrid {
   claim if every cell in cells { has_room_to_turn(cell, center) } { succeeds }
+  claim if every cell in cells { cell.mirrored(center, axis) succeeds } { succeeds }
   claim if succeeds {
     result.size == cells.size
       and every i, cell in cells { result[i] == cell.mirrored(center, axis) }
@@ -84,5 +98,21 @@ pub spec fn is_on_mirror(cell: Cell, center: Cell, axis: Axis) -> Bool {
       toward = Cell { q: 0, r: 0 }.corner(corner)
       q * toward.r_thirds == r * toward.q_thirds
     }
+  }
+}
+
+// The way from the center to a cell is some steps in direction 0, and some in direction 1. This is
+// the q and r that those steps lead to if they're taken in the directions `first` and `second`.
+pub spec fn redirected(cell: Cell, center: Cell, first: Int, second: Int) -> (Int, Int) {
+  (q, r) = (cell.q - center.q, cell.r - center.r)
+  (a, b) = (step(first.floor_mod(6)), step(second.floor_mod(6)))
+  (center.q + q * a.0 + r * b.0, center.r + q * a.1 + r * b.1)
+}
+
+// The mirror's angle clockwise from direction 0, in units of 30 degrees.
+pub spec fn Axis.angle(self) -> Int {
+  match self {
+    :through_side(side) => 2 * side
+    :through_corner(corner) => 2 * corner - 1
   }
 }

@@ -41,3 +41,9 @@ test "a turn or a reflection that would leave the grid fails" {
   expect turn([east, west], east, each(1..6)) fails OffGrid {}
   expect mirror([east, west], east, :through_side(1)) fails OffGrid {}
 }
+
+test "one that ends on the grid succeeds, though part of its ring is beyond the edge" {
+  east = Cell(grid_radius, 0)
+  expect turn([east.neighbor(4)], east, 4) == [east.neighbor(2)]
+  expect mirror([east.neighbor(4)], east, :through_side(0)) == [east.neighbor(2)]
+}
