@@ -1,5 +1,7 @@
 // Laws that relate several calls. This file is only here for its proofs, and users can't import it.
-import ./hexgrid { Axis, Cell, Direction, Offset, Stagger, comes_before, has_room_to_turn }
+import ./hexgrid {
+  Axis, Cell, Direction, Offset, Stagger, comes_before, has_room_to_turn, is_on_line,
+}
 
 pub fn after_six_turns(cell: Cell, center: Cell, turns: Int) -> Cell {
   claim if has_room_to_turn(cell, center) { succeeds }
@@ -33,6 +35,24 @@ pub proof fn neighbors_share_two_corners(cell: Cell, side: Direction) {
   claim if cell.neighbor(side) returns other {
     cell.corner(side) == other.corner((side + 4) % 6)
       and cell.corner((side + 1) % 6) == other.corner((side + 3) % 6)
+  }
+}
+
+pub proof fn a_line_is_the_same_from_either_end(a: Cell, b: Cell) {
+  claim b.line_to(a) == a.line_to(b).reversed()
+
+  (forward, back, steps) = (a.line_to(b), b.line_to(a), a.distance(b))
+  if a != b {
+    // The two cells own the same point, and no point has two owners.
+    prove every i, cell in back { cell == forward[steps - i] } by {
+      prove is_on_line(cell, b, a, i) and is_on_line(forward[steps - i], a, b, steps - i)
+      (q, r) = (b.q * steps + (a.q - b.q) * i, b.r * steps + (a.r - b.r) * i)
+      prove b.distance(a) == steps
+      if cell != forward[steps - i] {
+        the_owner_is_nearest(cell, forward[steps - i], q, r, steps)
+        the_owner_is_nearest(forward[steps - i], cell, q, r, steps)
+      }
+    }
   }
 }
 
