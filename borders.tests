@@ -91,6 +91,16 @@ test "a position has a cell unless it's beyond the grid" (orientation: Orientati
   }
 }
 
+test "positions have cells right up to the grid's edge, and none beyond it" (along: u8) {
+  layout = Layout(each(Orientation.all), 1.0)
+  r = grid_radius / 256 * Int(along)
+  edge = Cell(grid_radius - r, r).turned(Cell(0, 0), each(0..6))
+
+  // Out there, one F64 is up to 256 cell sizes from the next. These are 10,000 cells from the edge.
+  expect 9_000 <= layout.cell_at(layout.center(edge) * (1.0 - 1e-14)).distance(edge) <= 11_000
+  expect layout.cell_at(layout.center(edge) * (1.0 + 1e-14)) fails OffGrid {}
+}
+
 test "a position that isn't finite is off the grid" {
   layout = Layout(each(Orientation.all), 1.0)
   bad = each(F64.nan(), F64.infinity(), -F64.infinity())

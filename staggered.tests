@@ -16,3 +16,9 @@ test "numbers beyond the grid are refused" {
   far = each(Int.min_value(), -grid_radius, grid_radius, Int.max_value())
   expect Cell.from_offset(Offset { column: far, row: far }, each(Stagger.all)) fails OffGrid {}
 }
+
+test "one number beyond the grid is enough to be refused" {
+  far = each(Int.min_value(), -grid_radius - 1, grid_radius + 1, Int.max_value())
+  offset = each(Offset { column: far, row: 0 }, Offset { column: 0, row: far })
+  expect Cell.from_offset(offset, each(Stagger.all)) fails OffGrid {}
+}
