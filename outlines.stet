@@ -29,7 +29,6 @@ pub fn outlines(cells: [Cell]) -> List<Outline> {
   // One cell from the group of each outline.
   spec var roots = List<Cell>()
   for at, walk in walks {
-    invariant every _, index in outline_of { index < found.size }
     invariant Grouping { outline_of, ungrouped, roots }.covers(walks, at, filled)
     invariant roots.size == found.size and are_assembled(found, walks, at, roots, filled)
 
@@ -167,6 +166,5 @@ pub proof fn an_outline_encloses_its_group(
     }
   } by {
     exposed_sides_enclose_the_group(traced.sides, member, cell, filled)
-    prove outline.windings(cell) == windings_of(traced.sides, cell)
   }
 }

@@ -45,9 +45,7 @@ pub proof fn a_line_is_the_same_from_either_end(a: Cell, b: Cell) {
   if a != b {
     // The two cells own the same point, and no point has two owners.
     prove every i, cell in back { cell == forward[steps - i] } by {
-      prove is_on_line(cell, b, a, i) and is_on_line(forward[steps - i], a, b, steps - i)
       (q, r) = (b.q * steps + (a.q - b.q) * i, b.r * steps + (a.r - b.r) * i)
-      prove b.distance(a) == steps
       if cell != forward[steps - i] {
         the_owner_is_nearest(cell, forward[steps - i], q, r, steps)
         the_owner_is_nearest(forward[steps - i], cell, q, r, steps)

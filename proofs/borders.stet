@@ -35,6 +35,8 @@ proof fn measures_find_a_near_owner(toward_0: F64, toward_2: F64) {
 
   // Each of the center's measures is at one end of its band.
   prove 0 <= whole_0 - band_0 <= 1 and 0 <= whole_2 - band_2 <= 1
+
+  // That includes the one in direction 1, whose band has the carry.
   prove 0 <= whole_0 + whole_2 - band_0 - band_2 - Int(rest_0 + rest_2 >= 1.0) <= 1
   rest_gives_the_gap(toward_0, band_0, rest_0, whole_0)
   rest_gives_the_gap(toward_2, band_2, rest_2, whole_2)
@@ -95,10 +97,12 @@ proof fn gaps_add_up(a: Gap, b: Gap) {
 
   claim a.size.abs() <= reach, b.size.abs() <= reach, (a.size + b.size).abs() <= reach
 
+  // Two negative gaps have a carry, so they add up to at least -1.
   prove if a.is_before and b.is_before {
     a.rest + b.rest >= 1.0 and (a.size + b.size).abs() <= reach
   }
 
+  // Two positive gaps have no carry, so they add up to less than 1.
   prove if not a.is_before and not b.is_before {
     a.rest + b.rest < 1.0 and (a.size + b.size).abs() <= reach
   }
@@ -169,8 +173,6 @@ proof fn near_wholes(measure: F64, a: Int, b: Int) {
   claim -1 <= a - b <= 1
   claim if a - b == 1 { measure - F64(b) >= 0.6 }
   claim if a - b == -1 { measure - F64(b) <= -0.6 }
-
-  prove -1.5 <= F64(a) - F64(b) <= 1.5
 }
 
 proof fn near_positions_have_small_measures(layout: Layout, position: Point) {
@@ -202,7 +204,6 @@ proof fn a_near_owner_has_the_position(layout: Layout, position: Point, cell: Ce
   near_positions_have_small_measures(layout, position)
   if layout.orientation == :pointy {
     (x, y) = (F64(2 * q + r) * sqrt_3 / 2.0, F64(3 * r) / 2.0)
-    prove (2 * (3 * q) + 3 * r) / 3 == 2 * q + r
     prove identical(away.x, (position.x - (origin.x + x * size)) / size)
     prove identical(away.y, (position.y - (origin.y + y * size)) / size)
     in_a_pointy_cell(point.x, point.y, cell)
@@ -211,12 +212,13 @@ proof fn a_near_owner_has_the_position(layout: Layout, position: Point, cell: Ce
     still_in_the_hexagon(point.x - x, point.y - y, away.x, away.y)
   } else {
     (x, y) = (F64(3 * q) / 2.0, F64(q + 2 * r) * sqrt_3 / 2.0)
-    prove (3 * q + 2 * (3 * r)) / 3 == q + 2 * r
     prove identical(away.x, (position.x - (origin.x + x * size)) / size)
     prove identical(away.y, (position.y - (origin.y + y * size)) / size)
     in_a_flat_cell(point.x, point.y, cell)
     scaling_commutes(position.x, origin.x, size, x)
     scaling_commutes(position.y, origin.y, size, y)
+
+    // A flat hexagon is a pointy one with x and y swapped.
     still_in_the_hexagon(point.y - y, point.x - x, away.y, away.x)
   }
 }
@@ -268,9 +270,6 @@ proof fn gaps_are_tight(toward_0: F64, toward_2: F64, cell: Cell) {
   claim gap_0.abs() <= 1.0000016, (gap_0 + gap_2).abs() <= 1.0000016, gap_2.abs() <= 1.0000016
   claim -420_000_000 <= cell.q <= 420_000_000, -420_000_000 <= cell.r <= 420_000_000
 
-  prove gap_0.abs() <= 1.0000016 and gap_2.abs() <= 1.0000016
-  prove F64(2 * cell.q + cell.r).abs() <= 4.1e8 and F64(cell.r - cell.q).abs() <= 4.1e8
-  prove -420_000_000 <= 2 * cell.q + cell.r <= 420_000_000
   prove -420_000_000 <= cell.r - cell.q <= 420_000_000
 }
 

@@ -122,7 +122,6 @@ proof fn connected_cells_share_a_group(a: Cell, b: Cell, other: Cell, filled: Se
 
   connections_go_both_ways(a, b, filled)
   if are_connected(other, a, filled) { connections_join(other, a, b, filled) }
-  if are_connected(other, b, filled) { connections_join(other, b, a, filled) }
 }
 
 // Taking other groups out of a set doesn't change this one.

@@ -33,8 +33,6 @@ proof fn a_group_is_assigned_at_once(grouping: Grouping, a: Cell, b: Cell, fille
 
   claim grouping.ungrouped.has(b) and not grouping.outline_of.has(b)
 
-  connections_go_both_ways(a, b, filled)
-  prove grouping.is_right_about(a, filled) and grouping.is_right_about(b, filled)
   if grouping.outline_of.get(b) is some(index) {
     connected_cells_share_a_group(a, b, grouping.roots[index], filled)
   }
@@ -57,7 +55,6 @@ proof fn a_walk_finds_its_root(
     borders_of(walks, at, cell, filled).size == 0
   }
 
-  prove grouping.is_valid(filled)
   if not grouping.outline_of.has(cell) {
     prove every count in 0..at + 1 { borders_of(walks, count, cell, filled).size == 0 } by {
       if count > 0 and is_around(walks[count - 1], cell, filled) {
@@ -92,25 +89,17 @@ proof fn adding_a_group(
 
   claim after.covers(walks, at + 1, filled)
 
-  prove before.is_valid(filled)
   prove every cell: Cell {
     if are_connected(root, cell, filled) { before.ungrouped.has(cell) }
   } by {
     a_group_is_assigned_at_once(before, root, cell, filled)
   }
 
-  prove every cell in before.ungrouped { filled.has(cell) } by {
-    prove before.is_right_about(cell, filled)
-  }
-
   prove every cell: Cell { after.is_right_about(cell, filled) } by {
     a_group_stands_alone(root, cell, before.ungrouped, filled)
-    prove before.is_right_about(cell, filled)
   }
 
-  prove after.is_valid(filled)
   a_cell_is_connected_to_itself(root, filled)
-  a_cell_is_connected_to_itself(root, before.ungrouped)
 }
 
 spec fn is_around(walk: [Side], root: Cell, filled: Set<Cell>) -> Bool {
@@ -162,16 +151,6 @@ spec fn are_in_order_up_to(borders: [List<Corner>], walks: [List<Side>], next: I
     }
 }
 
-proof fn a_walk_keeps_the_order(borders: [List<Corner>], walks: [List<Side>], at: Int) {
-  require 0 <= at < walks.size, are_walks_in_order(walks), are_in_order_up_to(borders, walks, at)
-
-  claim are_in_order_up_to(borders, walks, at + 1)
-  claim are_in_order_up_to(borders + [corners_of(walks[at])], walks, at + 1)
-
-  prove starts_at_first_corner(walks[at])
-  prove are_in_order(borders + [corners_of(walks[at])])
-}
-
 proof fn adding_a_hole(
   before: [Outline],
   after: [Outline],
@@ -191,13 +170,6 @@ proof fn adding_a_hole(
   require after[index].holes == before[index].holes + [corners_of(walks[at])]
 
   claim are_assembled(after, walks, at + 1, roots, filled)
-
-  a_walk_keeps_the_order(before.map(outline => outline.outer), walks, at)
-  prove after.map(outline => outline.outer) == before.map(outline => outline.outer)
-  prove after[index].borders() == before[index].borders() + [corners_of(walks[at])]
-  prove every i, root in roots {
-    after[i].borders() == borders_of(walks, at + 1, root, filled)
-  }
 }
 
 proof fn adding_an_outline(
@@ -221,13 +193,6 @@ proof fn adding_an_outline(
   claim are_assembled(after, walks, at + 1, roots + [walks[at][0].cell], filled)
 
   a_cell_is_connected_to_itself(walks[at][0].cell, filled)
-  a_walk_keeps_the_order(before.map(outline => outline.outer), walks, at)
-  prove after.map(outline => outline.outer)
-    == before.map(outline => outline.outer) + [corners_of(walks[at])]
-  prove after[before.size].borders() == borders_of(walks, at + 1, walks[at][0].cell, filled)
-  prove every i, root in roots {
-    after[i].borders() == borders_of(walks, at + 1, root, filled)
-  }
 }
 
 // The sides of the walks that `borders_of` picks.
@@ -244,7 +209,6 @@ proof fn the_next_side_joins_on(side: Side, filled: Set<Cell>) {
   claim are_connected(side.cell, side.next(filled).cell, filled)
 
   a_cell_is_connected_to_itself(side.cell, filled)
-  across_is_in_that_direction(Side { cell: side.cell, direction: (side.direction + 1) % 6 }, filled)
   a_step_keeps_a_connection(side.cell, side.cell, side.next(filled).cell, filled)
 }
 
@@ -281,10 +245,7 @@ proof fn borders_are_in_order(walks: [List<Side>], count: Int, root: Cell, fille
 
   claim are_in_order_up_to(borders_of(walks, count, root, filled), walks, count)
 
-  if count > 0 {
-    borders_are_in_order(walks, count - 1, root, filled)
-    a_walk_keeps_the_order(borders_of(walks, count - 1, root, filled), walks, count - 1)
-  }
+  if count > 0 { borders_are_in_order(walks, count - 1, root, filled) }
 }
 
 proof fn borders_keep_the_sides(walks: [List<Side>], count: Int, root: Cell, filled: Set<Cell>) {
@@ -314,9 +275,6 @@ proof fn a_side_goes_to_its_group(
   if count > 0 {
     a_side_goes_to_its_group(side, walks, count - 1, root, filled)
     a_walk_stays_in_one_group(walks[count - 1], root, filled)
-    count_of_positive(walks[count - 1], side)
-    prove times_walked(walks[..count], side)
-      == times_walked(walks[..count - 1], side) + walks[count - 1].count_of(side)
   }
 }
 
@@ -346,15 +304,6 @@ proof fn a_finished_outline(
   } by {
     a_side_goes_to_its_group(side, walks, walks.size, roots[i], filled)
   }
-
-  these_sides_are_traced(traced, found[i], roots[i], filled)
-}
-
-proof fn these_sides_are_traced(traced: Traced, outline: Outline, root: Cell, filled: Set<Cell>) {
-  require edges_of(outline.borders()) == traced.sides.map(side => side.edge())
-  require are_sides_of_group(traced.sides, root, filled)
-
-  claim outline.traces_group_of(root, filled)
 }
 
 proof fn finished_outlines_trace_their_groups(

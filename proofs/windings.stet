@@ -8,10 +8,8 @@ spec fn windings_of(sides: [Side], cell: Cell) -> Int {
 // The ray from a center only meets sides 0 and 3 of the cells in its row.
 proof fn which_sides_cross(side: Side, cell: Cell) {
   claim crossings(side.edge(), cell)
-      == Int(side.cell.r == cell.r and side.direction == 0 and side.cell.q >= cell.q)
-        - Int(side.cell.r == cell.r and side.direction == 3 and side.cell.q > cell.q) by {
-    cases side.direction
-  }
+    == Int(side.cell.r == cell.r and side.direction == 0 and side.cell.q >= cell.q)
+      - Int(side.cell.r == cell.r and side.direction == 3 and side.cell.q > cell.q)
 }
 
 // The next cell's ray meets the same sides, apart from those between the two cells.
@@ -30,13 +28,6 @@ proof fn one_step_along_the_ray(sides: [Side], cell: Cell) {
     earlier = sides[..sides.size - 1]
     one_step_along_the_ray(earlier, cell)
     which_sides_cross(side, cell)
-    count_of_last(sides, Side { cell, direction: 0 })
-    prove windings_of(sides, cell) == windings_of(earlier, cell) + crossings(side.edge(), cell)
-    if cell_if_on_grid(cell.q + 1, cell.r) is some(next) {
-      which_sides_cross(side, next)
-      count_of_last(sides, Side { cell: next, direction: 3 })
-      prove windings_of(sides, next) == windings_of(earlier, next) + crossings(side.edge(), next)
-    }
   }
 }
 
@@ -48,23 +39,13 @@ proof fn exposed_sides_enclose_the_group(sides: [Side], root: Cell, cell: Cell, 
   claim windings_of(sides, cell) == Int(are_connected(root, cell, filled))
 
   one_step_along_the_ray(sides, cell)
-  leaving = Side { cell, direction: 0 }
-  prove sides.count_of(leaving)
-    == Int(is_exposed(leaving, filled) and are_connected(root, cell, filled))
   if are_connected(root, cell, filled) { connections_go_both_ways(root, cell, filled) }
   if cell_if_on_grid(cell.q + 1, cell.r) is some(next) {
     exposed_sides_enclose_the_group(sides, root, next, filled)
-    entering = Side { cell: next, direction: 3 }
-    prove sides.count_of(entering)
-      == Int(is_exposed(entering, filled) and are_connected(root, next, filled))
-    prove is_exposed(leaving, filled) == (filled.has(cell) and not filled.has(next))
-    prove is_exposed(entering, filled) == (filled.has(next) and not filled.has(cell))
-    if are_connected(root, next, filled) { connections_go_both_ways(root, next, filled) }
+
+    // A side between the two is traced just if one of them is in the group and the other isn't.
     prove are_neighbors(cell, next) and are_neighbors(next, cell)
     a_step_keeps_a_connection(root, cell, next, filled)
-    a_step_keeps_a_connection(root, next, cell, filled)
-  } else {
-    prove is_exposed(leaving, filled) == filled.has(cell)
   }
 }
 
@@ -87,19 +68,15 @@ proof fn no_group_is_missed(
   if not grouping.outline_of.has(cell) {
     a_cell_is_connected_to_itself(cell, filled)
     if side.across(filled) is some(next) {
-      across_is_in_that_direction(side, filled)
       no_group_is_missed(next, grouping, walks, filled)
       a_step_keeps_a_connection(cell, cell, next, filled)
       a_group_is_assigned_at_once(grouping, cell, next, filled)
     } else {
       prove every walk in walks { walk.count_of(side) == 0 } by {
-        count_of_positive(walk, side)
         a_walk_stays_in_one_group(walk, cell, filled)
-        if walk.has(side) {
-          a_group_is_assigned_at_once(grouping, cell, walk[0].cell, filled)
-        }
       }
 
+      // That can't be, since the side is exposed.
       prove times_walked(walks, side) == 0
     }
   }
@@ -124,8 +101,6 @@ proof fn one_outline_encloses_a_cell(
       an_outline_encloses_its_group(found[count - 1], grouping.roots[count - 1], cell, filled)
     }
   }
-
-  prove found[..found.size] == found
 }
 
 proof fn finished_outlines_enclose_the_set(
@@ -142,8 +117,6 @@ proof fn finished_outlines_enclose_the_set(
   claim every cell: Cell {
     found.sum(outline => outline.windings(cell)) == Int(filled.has(cell))
   } by {
-    prove grouping.is_valid(filled)
-    prove grouping.is_right_about(cell, filled)
     one_outline_encloses_a_cell(cell, found, grouping, filled)
     if filled.has(cell) { no_group_is_missed(cell, grouping, walks, filled) }
   }
