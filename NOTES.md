@@ -4,6 +4,7 @@
 - **How far does the grid reach?** SPEC.md gives no limit, but integers have one. Here it ends 10^18 steps from cell (0, 0), so that distances and corners fit in an Int. A call that needs a cell beyond that fails.
 - **Which way is up?** SPEC.md doesn't say. Here y grows downward, as on a screen, and "clockwise" is as seen there.
 - **Who wins a tie?** SPEC.md only asks for one rule everywhere. Here it's the cell whose center is lowest on the screen, and then the one on the right.
+- **Should a layout be refused if its origin is so far out that F64s can't tell its cells apart?** SPEC.md lets the user choose any origin, so here it's accepted, and README.md says how far out a center still leads back to its cell.
 
 ## Rules that must always hold
 1. Every position belongs to one cell, the nearest, and a tie on a border is settled the same way everywhere.

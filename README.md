@@ -64,19 +64,34 @@ A position on a border belongs to the cell whose center is lowest on the screen,
 - The grid ends 10^18 steps from cell (0, 0). A call that needs a cell beyond that fails with `OffGrid`, as does `cell_at` for a position that isn't finite.
 - Positions are F64s, which get coarser away from the point (0, 0). Ties are consistent while the position and the origin are both within 10^8 cell sizes of that point, and the size is at least 10^-300.
 - A cell's center leads back to it while its q and r are within ±10^13, and the origin is also within 10^13 cell sizes of (0, 0). A layout with an origin further out is accepted, but its cells may run together: with size 1 and origin (1e17, 0), cells (0, 0) and (1, 0) of a pointy layout have the same center.
-- Lists are built whole, and one that doesn't fit in memory ends the program. So check a distance or a radius that comes from outside before you list its cells. A million cells take about 10 ms to list, and up to about a second to outline.
+- Lists are built whole, and one that doesn't fit in memory ends the program. So check a distance or a radius that comes from outside before you list its cells. A million cells take about 10 ms to list, and up to a second or two to outline.
 
 ## What's proved
 These hold for every cell on the grid.
-- Six turns restore a cell, as do two reflections in one mirror. A mirror moves just the cells that aren't on it. Turns and reflections succeed, and keep the distances between cells, wherever the rings that the cells move on are on the grid.
+- A turn takes each direction to the next one, and a mirror swaps the directions on either hand of it. Either fails only if a cell would land off the grid, and otherwise keeps the distances between cells.
+- Six turns restore a cell, as do two reflections in one mirror, unless it leaves the grid on the way. A mirror moves just the cells that aren't on it.
 - A trip through row numbering and back restores a cell, and no two offsets name the same cell.
-- A line has one more cell than its distance, starts and ends where it should, and each cell is a neighbor of the last. Each is the cell that's nearest to its point on the straight line, by the rule for ties.
+- A line has one more cell than its distance, starts and ends where it should, and each cell is a neighbor of the last. Each is the cell that's nearest to its point on the straight line, by the rule for ties, so a line is the same from either end.
 - A ring, a range or an intersection lists each of its cells once, and no others. `is_empty` is exact.
+- Every call ends, and nothing overflows or panics, short of running out of memory.
+
+These hold for what `outlines` returns, for any list of cells.
+- Each connected group has one outline. Its outer border and holes, each closed back to its first corner, run once along every side between the group and a cell outside it, with the group on their right. They have no other edges.
+- Taken as a polygon with its holes, an outline encloses the centers of its group's cells, and of no others. So each of the given cells is in exactly one outline, and any other cell is in none.
+- Each border starts at its first corner in order of r and then q. Outlines, and the holes of each, are in the order of those corners, and `outer` is the border that has the group's first corner.
+
+These hold for positions. The prover can't follow very large floats, so some stop short of the limits above.
+- A size that isn't above zero, or an origin that isn't finite, is refused. Any other layout is accepted if its size is at most 10^40, and its origin's x and y are within ±10^55.
+- For sizes from 10^-30 to 10^30, a cell's center leads back to it, while q and r are within ±10^13 and the origin is within 10^13 cell sizes of (0, 0).
+- For those sizes, `cell_at` succeeds while the position and the origin are within 10^8 cell sizes of (0, 0). The position is then in the hexagon around that cell's center, or at most three millionths of the size beyond its sides.
 - In exact arithmetic, the last step of `cell_at` picks the nearest center, and settles every tie by the one rule.
-- The tracing behind `outlines` makes closed walks, which use each side between a cell in the set and one outside it exactly once, and no other side.
-- Every call ends, and nothing overflows or panics, short of running out of memory. A direction outside 0 to 5, a negative radius or a `Cell { … }` that's off the grid is the caller's mistake, and is checked where the caller writes it.
 
 ## What's only tested
-- Everything in floating point: the positions of centers and corners, the first step of `cell_at`, and the precision that's given above.
-- That turns go clockwise, and that each stagger pushes the rows or columns that it names.
-- Making outlines from the walks: their corners, their order and which hole belongs to which group. They're compared with a model that treats them as polygons.
+- That ties go the same way in floating point, and that only a position within about a millionth of the size from a border counts as on it.
+- Positions at other sizes, or further out, up to the grid's edge and beyond it.
+- That a layout is refused as too large just when one of its corners would have no finite position.
+- Where things are on the screen: the positions of centers and corners, that directions are numbered clockwise, and that each stagger pushes the rows or columns that it names.
+- That `outer` by itself goes clockwise and each hole counterclockwise, and that the order of the cells and any repeats make no difference. Outlines are compared with a model that treats them as polygons.
+
+## What's checked at run time
+A direction outside 0 to 5, a negative radius or a `Cell { … }` that's off the grid is the caller's mistake. It's checked where the caller writes it, unless their compiler proves it safe.
