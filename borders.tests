@@ -47,6 +47,13 @@ test "a tie at a corner always goes the same way" (setup: Setup, x: Distant, y: 
   }
 }
 
+test "a far cell's corners go to the same neighbors as a near cell's" {
+  layout = Layout(:pointy, 10.0)
+  cell = each(Cell(0, 0), Cell(3_000_000_000, 3_000_000_000), Cell(0, 1_000_000_000_000))
+  expect layout.hexagon(cell).map(point => layout.cell_at(point).minus(cell))
+    == [Cell(1, 0), Cell(0, 1), Cell(0, 1), Cell(-1, 1), Cell(0, 0), Cell(0, 0)]
+}
+
 test "a position just inside a cell isn't taken for a tie" (setup: Setup, x: Distant, y: Distant) {
   layout = setup.layout()
   cell = distant_cell(layout, x, y)
