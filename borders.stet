@@ -121,3 +121,14 @@ pub proof fn a_center_leads_back(layout: Layout, cell: Cell) {
   measures_find_a_near_owner(toward_0, toward_2)
   a_center_has_one_near_owner(toward_0, toward_2, cell, cell_with_measures(toward_0, toward_2))
 }
+
+// Three cells tie at a corner, and rounding never decides which of them gets it.
+pub proof fn a_corner_goes_to_its_owner(layout: Layout, cell: Cell, side: Direction) {
+  require layout.is_within(layout.origin, 1e13)
+  require cell.q.abs() <= 10_000_000_000_000, cell.r.abs() <= 10_000_000_000_000
+
+  spec corner = cell.corner(side)
+
+  claim layout.cell_at(layout.position(corner)) returns owner
+    and owner.owns(corner.q_thirds, corner.r_thirds, 3)
+}

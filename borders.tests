@@ -1,5 +1,7 @@
 type Exponent = Int where -300 <= it <= 289
 type Distant = Int where -100_000_000 <= it <= 100_000_000
+type Remote = Int where -10_000_000_000_000 <= it <= 10_000_000_000_000
+type Halvings = Int where 0 <= it <= 40
 
 // A layout whose origin is up to 10^8 cell sizes from (0, 0) on each axis.
 data Setup { orientation: Orientation, digits: u16, power: Exponent, x: Distant, y: Distant }
@@ -11,6 +13,21 @@ fn Setup.layout(self) -> Layout {
 
 fn distant_cell(layout: Layout, x: Distant, y: Distant) -> Cell {
   layout.cell_at(Point { x: F64(x), y: F64(y) } * layout.size)
+}
+
+// A layout and a cell, anywhere that a center leads back to its cell. The halvings make thousands
+// and millions as likely as trillions.
+data Place { setup: Setup, origin: (Remote, Remote), q: Remote, r: Remote, halvings: Halvings }
+
+fn Place.layout(self) -> Layout {
+  size = @setup.layout().size
+  origin = Point { x: F64(@origin.0 >> @halvings), y: F64(@origin.1 >> @halvings) }
+  Layout(@setup.orientation, size, origin * size)
+}
+
+// The second choice stays near the point (0, 0), however far out the origin is.
+fn Place.cell(self) -> Cell {
+  each(Cell(@q >> @halvings, @r >> @halvings), distant_cell(@layout(), @setup.x, @setup.y))
 }
 
 // The rule as a user would apply it, for cells that are equally near.
@@ -28,9 +45,8 @@ test "a position belongs to the cell with the nearest center" (setup: Setup, x: 
   }
 }
 
-test "a tie on a side always goes the same way" (setup: Setup, x: Distant, y: Distant, along: u8) {
-  layout = setup.layout()
-  cell = distant_cell(layout, x, y)
+test "a tie on a side always goes the same way" (place: Place, along: u8) {
+  (layout, cell) = (place.layout(), place.cell())
   corners = layout.hexagon(cell)
   for side, start in corners {
     point = start + (corners[(side + 1) % 6] - start) * ((F64(along) + 1.0) / 258.0)
@@ -38,9 +54,8 @@ test "a tie on a side always goes the same way" (setup: Setup, x: Distant, y: Di
   }
 }
 
-test "a tie at a corner always goes the same way" (setup: Setup, x: Distant, y: Distant) {
-  layout = setup.layout()
-  cell = distant_cell(layout, x, y)
+test "a tie at a corner always goes the same way" (place: Place) {
+  (layout, cell) = (place.layout(), place.cell())
   for side, point in layout.hexagon(cell) {
     meeting = [cell, cell.neighbor(side), cell.neighbor((side + 5) % 6)]
     expect layout.cell_at(point) == tie_winner(layout, meeting)
@@ -63,7 +78,15 @@ test "a position just inside a cell isn't taken for a tie" (setup: Setup, x: Dis
   }
 }
 
-type Remote = Int where -10_000_000_000_000 <= it <= 10_000_000_000_000
+test "further out, what's taken for a tie grows only with the distance" (place: Place) {
+  (layout, cell) = (place.layout(), place.cell())
+  for corner in layout.hexagon(cell) {
+    furthest = corner.abs().max(layout.origin.abs()) / layout.size
+    margin = max(1.1e-6, 6e-15 * max(furthest.x, furthest.y))
+    inward = (layout.center(cell) - corner) * (margin * 2.0 / 3.0.sqrt())
+    expect layout.cell_at(corner + inward) == cell
+  }
+}
 
 test "a cell's center leads back to it" (setup: Setup, q: Remote, r: Remote) {
   layout = setup.layout()
