@@ -58,12 +58,12 @@ As on a screen, y grows downward. Directions, sides and corners are numbered clo
 | Pointy | `:through_corner(2)` | `:through_side(0)` |
 | Flat | `:through_side(1)` | `:through_corner(0)` |
 
-A position on a border belongs to the cell whose center is lowest on the screen, and then to the one on the right. Lines follow the same rule. So that rounding can't decide a tie, a position that's less than about a millionth of the cell size from a border may count as on it.
+A position on a border belongs to the cell whose center is lowest on the screen, and then to the one on the right. Lines follow the same rule. So that rounding can't decide a tie, a position that's less than about a millionth of the cell size from a border may count as on it. Rounding grows further out, so if the position or the origin is more than 10^8 cell sizes from the point (0, 0), that margin is up to 10^-14 of its distance.
 
 ## Limits
 - The grid ends 10^18 steps from cell (0, 0). A call that needs a cell beyond that fails with `OffGrid`, as does `cell_at` for a position that isn't finite.
-- Positions are F64s, which get coarser away from the point (0, 0). Ties are consistent while the position and the origin are both within 10^8 cell sizes of that point, and the size is at least 10^-300.
-- A cell's center leads back to it while its q and r are within ±10^13, and the origin is also within 10^13 cell sizes of (0, 0). A layout with an origin further out is accepted, but its cells may run together: with size 1 and origin (1e17, 0), cells (0, 0) and (1, 0) of a pointy layout have the same center.
+- Positions are F64s, which get coarser away from the point (0, 0). A cell's center leads back to it while its q and r are within ±10^13, and the origin is also within 10^13 cell sizes of (0, 0). Ties on its borders follow the rule just as far, if the size is at least 10^-300.
+- A layout with an origin further out is accepted, but its cells may run together: with size 1 and origin (1e17, 0), cells (0, 0) and (1, 0) of a pointy layout have the same center.
 - Lists are built whole, and one that doesn't fit in memory ends the program. So check a distance or a radius that comes from outside before you list its cells. A million cells take about 10 ms to list, and up to a second or two to outline.
 
 ## What's proved
@@ -84,10 +84,11 @@ These hold for positions. The prover can't follow very large floats, so some sto
 - A size that isn't above zero, or an origin that isn't finite, is refused. Any other layout is accepted if its size is at most 10^40, and its origin's x and y are within ±10^55.
 - For sizes from 10^-30 to 10^30, a cell's center leads back to it, while q and r are within ±10^13 and the origin is within 10^13 cell sizes of (0, 0).
 - For those sizes, `cell_at` succeeds while the position and the origin are within 10^8 cell sizes of (0, 0). The position is then in the hexagon around that cell's center, or at most three millionths of the size beyond its sides.
+- For those sizes, a corner's position goes to the cell that wins the tie there, while q and r are within ±10^7 and the origin is within 10^7 cell sizes of (0, 0).
 - In exact arithmetic, the last step of `cell_at` picks the nearest center, and settles every tie by the one rule.
 
 ## What's only tested
-- That ties go the same way in floating point, and that only a position within about a millionth of the size from a border counts as on it.
+- That ties go the same way in floating point along a side, and at corners further out, and that only a position within the stated margin of a border counts as on it.
 - Positions at other sizes, or further out, up to the grid's edge and beyond it.
 - That a layout is refused as too large just when one of its corners would have no finite position.
 - Where things are on the screen: the positions of centers and corners, that directions are numbered clockwise, and that each stagger pushes the rows or columns that it names.

@@ -5,11 +5,15 @@
 // number cut each cell into six triangles, so their whole parts are enough to name the cell.
 part of hexgrid
 
-// Most borders fall between two floats, so rounding would decide a tie, and differently from cell
-// to cell. Each position is first moved this far toward the side that wins ties, which outweighs
-// the rounding up to 10^8 cell sizes from (0, 0), and is still less than a millionth of a cell's
-// size.
-const nudge = 5e-7
+// More than rounding can change the measure of a point on a border, for each cell size that the
+// point or the origin is from (0, 0).
+const rounding_per_size = 2.5e-15
+
+// This moves a position less than a millionth of a cell's size.
+const min_nudge = 5e-7
+
+// This still leaves a center well inside its cell.
+const max_nudge = 0.1
 
 // The whole part of a measure, for a point that's on the grid or just beyond it.
 type Band = Int where -max_band <= it <= max_band
@@ -20,7 +24,15 @@ const max_band = 2 * grid_radius + 2
 // the screen, and then the one on the right. A position that isn't finite is off the grid.
 pub fn Layout.cell_at(self, position: Point) -> Cell fails OffGrid {
   (toward_0, toward_2) = @measures(position)
-  cell_with_measures(toward_0, toward_2)
+  cell_with_measures(toward_0, toward_2, @nudge(position))
+}
+
+// Most borders fall between two floats, so rounding would decide a tie, and differently from cell
+// to cell. Each measure is first moved this far toward the side that wins ties. Rounding grows with
+// the distance from (0, 0), so the nudge has to grow too.
+fn Layout.nudge(self, position: Point) -> F64 {
+  sizes_out = max(position.max_abs_component(), @origin.max_abs_component()) / @size
+  (sizes_out * rounding_per_size).clamp(min_nudge, max_nudge)
 }
 
 // Returns a position's measures in directions 0 and 2.
@@ -32,7 +44,7 @@ fn Layout.measures(self, position: Point) -> (F64, F64) {
   }
 }
 
-fn cell_with_measures(toward_0: F64, toward_2: F64) -> Cell fails OffGrid {
+fn cell_with_measures(toward_0: F64, toward_2: F64, nudge: F64) -> Cell fails OffGrid {
   // The measure in direction 1 is the sum of the other two. If it were rounded by itself, the three
   // could disagree near a corner.
   (band_0, rest_0) = split(toward_0 + nudge)
@@ -105,9 +117,10 @@ pub proof fn a_position_is_in_its_cell(layout: Layout, position: Point) {
   }
 
   (toward_0, toward_2) = layout.measures(position)
+  nudge = layout.nudge(position)
   near_positions_have_small_measures(layout, position)
-  measures_find_a_near_owner(toward_0, toward_2)
-  a_near_owner_has_the_position(layout, position, cell_with_measures(toward_0, toward_2))
+  measures_find_a_near_owner(toward_0, toward_2, nudge)
+  a_near_owner_has_the_position(layout, position, cell_with_measures(toward_0, toward_2, nudge))
 }
 
 pub proof fn a_center_leads_back(layout: Layout, cell: Cell) {
@@ -117,18 +130,28 @@ pub proof fn a_center_leads_back(layout: Layout, cell: Cell) {
   claim layout.cell_at(layout.center(cell)) == cell
 
   (toward_0, toward_2) = layout.measures(layout.center(cell))
+  nudge = layout.nudge(layout.center(cell))
   a_center_has_nearly_whole_measures(layout, cell)
-  measures_find_a_near_owner(toward_0, toward_2)
-  a_center_has_one_near_owner(toward_0, toward_2, cell, cell_with_measures(toward_0, toward_2))
+  a_center_has_a_nudge(layout, cell)
+  measures_find_a_near_owner(toward_0, toward_2, nudge)
+  owner = cell_with_measures(toward_0, toward_2, nudge)
+  a_center_has_one_near_owner(toward_0, toward_2, nudge, cell, owner)
 }
 
-// Three cells tie at a corner, and rounding never decides which of them gets it.
+// Three cells tie at a corner, and rounding never decides which of them gets it. Further out,
+// this is left to the tests, since the prover allows for more rounding than there is.
 pub proof fn a_corner_goes_to_its_owner(layout: Layout, cell: Cell, side: Direction) {
-  require layout.is_within(layout.origin, 1e13)
-  require cell.q.abs() <= 10_000_000_000_000, cell.r.abs() <= 10_000_000_000_000
+  require layout.is_within(layout.origin, 1e7)
+  require cell.q.abs() <= 10_000_000, cell.r.abs() <= 10_000_000
 
   spec corner = cell.corner(side)
 
   claim layout.cell_at(layout.position(corner)) returns owner
     and owner.owns(corner.q_thirds, corner.r_thirds, 3)
+
+  (toward_0, toward_2) = layout.measures(layout.position(corner))
+  nudge = layout.nudge(layout.position(corner))
+  the_nudge_outweighs_rounding(layout, corner)
+  near_positions_have_small_measures(layout, layout.position(corner))
+  nudged_measures_find_the_owner(toward_0, toward_2, nudge, corner)
 }

@@ -35,6 +35,13 @@ fn tie_winner(layout: Layout, cells: [Cell]) -> Cell? {
   cells.max_by(cell => (layout.center(cell).y, layout.center(cell).x))
 }
 
+// How many cell sizes to go from a corner, along a side or toward a center, to be out of its tie.
+fn clearance(layout: Layout, corner: Point) -> F64 {
+  furthest = corner.abs().max(layout.origin.abs()) / layout.size
+  from_border = max(1.1e-6, 6e-15 * max(furthest.x, furthest.y))
+  from_border * 2.0 / 3.0.sqrt()
+}
+
 test "a position belongs to the cell with the nearest center" (setup: Setup, x: i32, y: i32) {
   layout = setup.layout()
   position =
@@ -49,7 +56,9 @@ test "a tie on a side always goes the same way" (place: Place, along: u8) {
   (layout, cell) = (place.layout(), place.cell())
   corners = layout.hexagon(cell)
   for side, start in corners {
-    point = start + (corners[(side + 1) % 6] - start) * ((F64(along) + 1.0) / 258.0)
+    gap = clearance(layout, start)
+    share = gap + (1.0 - 2.0 * gap) * F64(along) / 255.0
+    point = start + (corners[(side + 1) % 6] - start) * share
     expect layout.cell_at(point) == tie_winner(layout, [cell, cell.neighbor(side)])
   }
 }
@@ -81,9 +90,7 @@ test "a position just inside a cell isn't taken for a tie" (setup: Setup, x: Dis
 test "further out, what's taken for a tie grows only with the distance" (place: Place) {
   (layout, cell) = (place.layout(), place.cell())
   for corner in layout.hexagon(cell) {
-    furthest = corner.abs().max(layout.origin.abs()) / layout.size
-    margin = max(1.1e-6, 6e-15 * max(furthest.x, furthest.y))
-    inward = (layout.center(cell) - corner) * (margin * 2.0 / 3.0.sqrt())
+    inward = (layout.center(cell) - corner) * clearance(layout, corner)
     expect layout.cell_at(corner + inward) == cell
   }
 }

@@ -11,4 +11,5 @@ must terminate
 
 part cells, symmetry, staggered, ranges, rings, corners, layout, borders, lines
 part tracing, groups, outlines
-part proofs/borders, proofs/lines, proofs/tracing, proofs/groups, proofs/outlines, proofs/windings
+part proofs/borders, proofs/ties, proofs/lines
+part proofs/tracing, proofs/groups, proofs/outlines, proofs/windings

@@ -9,28 +9,28 @@ spec fn is_split(measure: F64, band: Int, rest: F64) -> Bool {
 }
 
 // The most that the nudge and its rounding can change a measure of up to 1e14.
-spec fn slack(measure: F64) -> F64 {
-  if measure.abs() <= 4e8 { 7.5e-7 } else { 0.04 }
+spec fn slack(measure: F64, nudge: F64) -> F64 {
+  if measure.abs() <= 4e8 and nudge <= min_nudge { 7.5e-7 } else { 0.14 }
 }
 
 // Whether the point with these measures is in the cell, give or take their slack. A gap is how far
 // a measure is from that of the cell's center.
-spec fn nearly_owns(cell: Cell, toward_0: F64, toward_2: F64) -> Bool {
+spec fn nearly_owns(cell: Cell, toward_0: F64, toward_2: F64, nudge: F64) -> Bool {
   if not is_small(2 * cell.q + cell.r) or not is_small(cell.r - cell.q) { return false }
   (gap_0, gap_2) = (toward_0 - F64(2 * cell.q + cell.r), toward_2 - F64(cell.r - cell.q))
-  reach = 1.000000001 + slack(toward_0) + slack(toward_2)
+  reach = 1.000000001 + slack(toward_0, nudge) + slack(toward_2, nudge)
   gap_0.abs() <= reach and (gap_0 + gap_2).abs() <= reach and gap_2.abs() <= reach
 }
 
-proof fn measures_find_a_near_owner(toward_0: F64, toward_2: F64) {
-  require toward_0.abs() <= 1e14, toward_2.abs() <= 1e14
+proof fn measures_find_a_near_owner(toward_0: F64, toward_2: F64, nudge: F64) {
+  require toward_0.abs() <= 1e14, toward_2.abs() <= 1e14, 0.0 <= nudge <= max_nudge
 
-  claim nearly_owns(cell_with_measures(toward_0, toward_2), toward_0, toward_2)
+  claim nearly_owns(cell_with_measures(toward_0, toward_2, nudge), toward_0, toward_2, nudge)
 
   (band_0, rest_0) = split(toward_0 + nudge)
   (band_2, rest_2) = split(toward_2 + nudge)
   cell = cell_with_triangle(band_0, band_2, rest_0 + rest_2 >= 1.0)
-  prove cell_with_measures(toward_0, toward_2) == cell
+  prove cell_with_measures(toward_0, toward_2, nudge) == cell
   (whole_0, whole_2) = (2 * cell.q + cell.r, cell.r - cell.q)
 
   // Each of the center's measures is at one end of its band.
@@ -38,20 +38,20 @@ proof fn measures_find_a_near_owner(toward_0: F64, toward_2: F64) {
 
   // That includes the one in direction 1, whose band has the carry.
   prove 0 <= whole_0 + whole_2 - band_0 - band_2 - Int(rest_0 + rest_2 >= 1.0) <= 1
-  rest_gives_the_gap(toward_0, band_0, rest_0, whole_0)
-  rest_gives_the_gap(toward_2, band_2, rest_2, whole_2)
+  rest_gives_the_gap(toward_0, nudge, band_0, rest_0, whole_0)
+  rest_gives_the_gap(toward_2, nudge, band_2, rest_2, whole_2)
   gaps_add_up(
     Gap {
       size: toward_0 - F64(whole_0),
       rest: rest_0,
       is_before: whole_0 != band_0,
-      error: slack(toward_0),
+      error: slack(toward_0, nudge),
     },
     Gap {
       size: toward_2 - F64(whole_2),
       rest: rest_2,
       is_before: whole_2 != band_2,
-      error: slack(toward_2),
+      error: slack(toward_2, nudge),
     },
   )
 }
@@ -62,7 +62,7 @@ spec data Gap { size: F64, rest: F64, is_before: Bool, error: F64 }
 spec fn is_gap(gap: Gap) -> Bool {
   gap.size.abs() <= 2.0
     and 0.0 <= gap.rest <= 1.0
-    and 0.0 <= gap.error <= 0.04
+    and 0.0 <= gap.error <= 0.14
     and if gap.is_before {
       (gap.size - gap.rest + 1.0).abs() <= gap.error
     } else {
@@ -70,23 +70,26 @@ spec fn is_gap(gap: Gap) -> Bool {
     }
 }
 
-proof fn rest_gives_the_gap(measure: F64, band: Int, rest: F64, whole: Int) {
-  require measure.abs() <= 1e14, is_split(measure + nudge, band, rest), 0 <= whole - band <= 1
+proof fn rest_gives_the_gap(measure: F64, nudge: F64, band: Int, rest: F64, whole: Int) {
+  require measure.abs() <= 1e14, 0.0 <= nudge <= max_nudge
+  require is_split(measure + nudge, band, rest), 0 <= whole - band <= 1
 
   claim is_small(whole)
   claim is_gap(Gap {
     size: measure - F64(whole),
     rest,
     is_before: whole != band,
-    error: slack(measure),
+    error: slack(measure, nudge),
   })
 
   prove is_small(whole)
   prove (measure + nudge - F64(band)).abs() <= 2.0
   prove (measure - F64(band)).abs() <= 2.0
   prove (measure - F64(whole)).abs() <= 2.0
-  prove (measure - F64(band) - rest).abs() <= 0.013
-  prove if measure.abs() <= 4e8 { (measure - F64(band) - rest).abs() <= 6e-7 }
+  prove (measure - F64(band) - rest).abs() <= 0.113
+  prove if measure.abs() <= 4e8 and nudge <= min_nudge {
+    (measure - F64(band) - rest).abs() <= 6e-7
+  }
 }
 
 proof fn gaps_add_up(a: Gap, b: Gap) {
@@ -143,6 +146,22 @@ proof fn a_center_has_nearly_whole_measures(layout: Layout, cell: Cell) {
   }
 }
 
+proof fn a_center_has_a_nudge(layout: Layout, cell: Cell) {
+  require layout.is_within(layout.origin, 1e13), is_in_reach(cell.q), is_in_reach(cell.r)
+
+  claim min_nudge <= layout.nudge(layout.center(cell)) <= max_nudge
+
+  prove layout.center(cell).x.abs() <= 1e45 and layout.center(cell).y.abs() <= 1e45
+
+  the_nudge_is_a_number(layout, layout.center(cell))
+}
+
+proof fn the_nudge_is_a_number(layout: Layout, position: Point) {
+  require layout.is_within(layout.origin, 1e13), position.x.abs() <= 1e45, position.y.abs() <= 1e45
+
+  claim min_nudge <= layout.nudge(position) <= max_nudge
+}
+
 proof fn near_a_pointy_center(x: F64, y: F64, q: Int, r: Int) {
   require is_in_reach(q), is_in_reach(r), x.abs() <= 3e13, y.abs() <= 3e13
   require (x - F64(2 * q + r) * sqrt_3 / 2.0).abs() <= 0.05, (y - F64(3 * r) / 2.0).abs() <= 0.05
@@ -157,9 +176,15 @@ proof fn near_a_flat_center(x: F64, y: F64, q: Int, r: Int) {
   claim is_near_whole(y / sqrt_3 + x, 2 * q + r), is_near_whole(y / sqrt_3 - x, r - q)
 }
 
-proof fn a_center_has_one_near_owner(toward_0: F64, toward_2: F64, cell: Cell, owner: Cell) {
+proof fn a_center_has_one_near_owner(
+  toward_0: F64,
+  toward_2: F64,
+  nudge: F64,
+  cell: Cell,
+  owner: Cell,
+) {
   require is_near_whole(toward_0, 2 * cell.q + cell.r), is_near_whole(toward_2, cell.r - cell.q)
-  require nearly_owns(owner, toward_0, toward_2)
+  require nearly_owns(owner, toward_0, toward_2, nudge)
 
   claim owner == cell
 
@@ -168,11 +193,11 @@ proof fn a_center_has_one_near_owner(toward_0: F64, toward_2: F64, cell: Cell, o
 }
 
 proof fn near_wholes(measure: F64, a: Int, b: Int) {
-  require is_near_whole(measure, a), is_small(b), (measure - F64(b)).abs() <= 1.1
+  require is_near_whole(measure, a), is_small(b), (measure - F64(b)).abs() <= 1.3
 
   claim -1 <= a - b <= 1
-  claim if a - b == 1 { measure - F64(b) >= 0.6 }
-  claim if a - b == -1 { measure - F64(b) <= -0.6 }
+  claim if a - b == 1 { measure - F64(b) >= 0.65 }
+  claim if a - b == -1 { measure - F64(b) <= -0.65 }
 }
 
 proof fn near_positions_have_small_measures(layout: Layout, position: Point) {
@@ -182,13 +207,14 @@ proof fn near_positions_have_small_measures(layout: Layout, position: Point) {
 
   claim point.x.abs() <= 2.1e8, point.y.abs() <= 2.1e8
   claim layout.measures(position).0.abs() <= 4e8, layout.measures(position).1.abs() <= 4e8
+  claim layout.nudge(position) == min_nudge
 
   prove point.x.abs() <= 2.1e8 and point.y.abs() <= 2.1e8
 }
 
 proof fn a_near_owner_has_the_position(layout: Layout, position: Point, cell: Cell) {
   require layout.is_within(layout.origin, 1e8), layout.is_within(position, 1e8)
-  require nearly_owns(cell, layout.measures(position).0, layout.measures(position).1)
+  require nearly_owns(cell, layout.measures(position).0, layout.measures(position).1, min_nudge)
 
   spec away = (position - layout.center(cell)) / layout.size
 
@@ -234,7 +260,8 @@ spec fn is_well_in_hexagon(x: F64, y: F64) -> Bool {
 }
 
 proof fn in_a_pointy_cell(x: F64, y: F64, cell: Cell) {
-  require x.abs() <= 2.1e8, y.abs() <= 2.1e8, nearly_owns(cell, 2.0 * x / sqrt_3, y - x / sqrt_3)
+  require x.abs() <= 2.1e8, y.abs() <= 2.1e8
+  require nearly_owns(cell, 2.0 * x / sqrt_3, y - x / sqrt_3, min_nudge)
 
   spec center_x = F64(2 * cell.q + cell.r) * sqrt_3 / 2.0
   spec center_y = F64(3 * cell.r) / 2.0
@@ -248,7 +275,8 @@ proof fn in_a_pointy_cell(x: F64, y: F64, cell: Cell) {
 }
 
 proof fn in_a_flat_cell(x: F64, y: F64, cell: Cell) {
-  require x.abs() <= 2.1e8, y.abs() <= 2.1e8, nearly_owns(cell, y / sqrt_3 + x, y / sqrt_3 - x)
+  require x.abs() <= 2.1e8, y.abs() <= 2.1e8
+  require nearly_owns(cell, y / sqrt_3 + x, y / sqrt_3 - x, min_nudge)
 
   spec center_x = F64(3 * cell.q) / 2.0
   spec center_y = F64(cell.q + 2 * cell.r) * sqrt_3 / 2.0
@@ -262,7 +290,8 @@ proof fn in_a_flat_cell(x: F64, y: F64, cell: Cell) {
 }
 
 proof fn gaps_are_tight(toward_0: F64, toward_2: F64, cell: Cell) {
-  require toward_0.abs() <= 4e8, toward_2.abs() <= 4e8, nearly_owns(cell, toward_0, toward_2)
+  require toward_0.abs() <= 4e8, toward_2.abs() <= 4e8
+  require nearly_owns(cell, toward_0, toward_2, min_nudge)
 
   spec gap_0 = toward_0 - F64(2 * cell.q + cell.r)
   spec gap_2 = toward_2 - F64(cell.r - cell.q)
