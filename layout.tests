@@ -95,6 +95,10 @@ test "in any layout, every corner has a finite position" (size: F64, origin: Poi
   expect layout.hexagon(cell).all(point => point.x.is_finite() and point.y.is_finite())
 }
 
+test "a corner that's built by hand has a finite position too" (corner: Corner) {
+  expect Layout(each(Orientation.all), 1e290).position(corner).is_finite()
+}
+
 test "the README's mirrors swap left and right, or top and bottom" (q: i8, r: i8) {
   (orientation, upright, level) = each(
     (Orientation.pointy, Axis.through_corner(2), Axis.through_side(0)),
