@@ -1,6 +1,6 @@
 // Laws that relate several calls. This file is only here for its proofs, and users can't import it.
 import ./hexgrid {
-  Axis, Cell, Direction, Offset, Stagger, comes_before, has_room_to_turn, is_on_line,
+  Axis, Cell, Corner, Direction, Offset, Stagger, comes_before, has_room_to_turn, is_on_line,
 }
 
 pub fn after_six_turns(cell: Cell, center: Cell, turns: Int) -> Cell {
@@ -35,6 +35,14 @@ pub proof fn neighbors_share_two_corners(cell: Cell, side: Direction) {
   claim if cell.neighbor(side) returns other {
     cell.corner(side) == other.corner((side + 4) % 6)
       and cell.corner((side + 1) % 6) == other.corner((side + 3) % 6)
+  }
+}
+
+pub proof fn every_corner_has_a_cell(corner: Corner) {
+  claim any side: Direction {
+    away = Cell { q: 0, r: 0 }.corner(side)
+    (q, r) = ((corner.q_thirds - away.q_thirds) / 3, (corner.r_thirds - away.r_thirds) / 3)
+    Cell(q, r) returns cell and cell.corner(side) == corner
   }
 }
 
