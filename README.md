@@ -95,4 +95,4 @@ These hold for positions. The prover can't follow very large floats, so some sto
 - That `outer` by itself goes clockwise and each hole counterclockwise, and that the order of the cells and any repeats make no difference. Outlines are compared with a model that treats them as polygons.
 
 ## What's checked at run time
-A direction outside 0 to 5, a negative radius or a `Cell { … }` that's off the grid is the caller's mistake. It's checked where the caller writes it, unless their compiler proves it safe.
+A direction outside 0 to 5, a negative radius, or a `Cell { … }` or `Corner { … }` that's off the grid is the caller's mistake. It's checked where the caller writes it, unless their compiler proves it safe.
