@@ -23,6 +23,11 @@ test "cells add and subtract" {
   expect Cell(1, -3).s() == 2
 }
 
+test "the grid ends 10^18 steps from cell (0, 0)" {
+  expect Cell(10.pow(18), 0) succeeds
+  expect Cell(10.pow(18), 1) fails OffGrid {}
+}
+
 test "nothing goes past the edge of the grid" {
   edge = Cell(grid_radius, 0)
   expect edge.distance(Cell(-grid_radius, 0)) == 2 * grid_radius
