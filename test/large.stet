@@ -27,7 +27,11 @@ fn main() {
 
   // No two of these are neighbors.
   spots = cells.filter(cell => is_spot(cell) and center.distance(cell) < radius)
-  check("most islands", () => hexgrid.outlines(spots).size == spots.size)
+  check("densest islands", () => hexgrid.outlines(spots).size == spots.size)
+  check("a million islands", () => {
+    hexgrid.outlines(cells.map(cell => cell.plus(cell))).size == cells.size
+  })
+
   check("most holes", () => {
     sieve = cells.filter(cell => not is_spot(cell) or center.distance(cell) == radius)
     hexgrid.outlines(sieve).map(outline => outline.holes.size) == [spots.size]
