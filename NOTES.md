@@ -5,15 +5,16 @@
 - **Which way is up?** SPEC.md doesn't say. Here y grows downward, as on a screen, and "clockwise" is as seen there.
 - **Who wins a tie?** SPEC.md only asks for one rule everywhere. Here it's the cell whose center is lowest on the screen, and then the one on the right.
 - **Should a layout be refused if its origin is so far out that F64s can't tell its cells apart?** SPEC.md lets the user choose any origin, so here it's accepted, and README.md says how far out a center still leads back to its cell.
+- **Should `cell_at` fail where rounding is as large as a cell?** That's from about 10^15 cell sizes out. SPEC.md gives every position a cell, so here it answers, though it may miss the nearest one. It could fail there instead, or use wider arithmetic, which is slower and still wouldn't make a center lead back.
 
 ## Rules that must always hold
-1. Every position belongs to one cell, the nearest, and a tie on a border is settled the same way everywhere.
+1. Every position belongs to one cell, the nearest, and a tie on a border is settled the same way everywhere, within README.md's limits on rounding.
 2. Six turns restore a cell exactly, as do two reflections in one mirror. Neither changes the shape of a group.
 3. A trip through row numbering and back restores a cell exactly.
 4. A line has one more cell than its distance, each a neighbor of the last, and it runs from its start to its end.
 5. A ring, a range or an intersection of ranges lists every cell that's in it, once, and no other.
 6. The outlines of a set of cells enclose those cells and no others. Each border is closed, and each hole belongs to the group around it.
-7. No coordinate ever wraps around or is clamped: an answer is right, or the call fails.
+7. No coordinate ever wraps around or is clamped: an answer is right, or the call fails. Only conversions to and from positions are rounded.
 
 ## Other rules
 - A layout is refused if its size isn't above zero, if its origin isn't finite, or if the two are so large that a far cell would have a corner with no finite position. Every other layout is accepted.

@@ -64,6 +64,7 @@ A position on a border belongs to the cell whose center is lowest on the screen,
 - The grid ends 10^18 steps from cell (0, 0). A call that needs a cell beyond that fails with `OffGrid`, as does `cell_at` for a position that isn't finite.
 - Positions are F64s, which get coarser away from the point (0, 0). A cell's center leads back to it while its q and r are within ±10^13, and the origin is also within 10^13 cell sizes of (0, 0). Ties on its borders follow the rule just as far, if the size is at least 10^-300.
 - A layout with an origin further out is accepted, but its cells may run together: with size 1 and origin (1e17, 0), cells (0, 0) and (1, 0) of a pointy layout have the same center.
+- From about 10^15 cell sizes out, rounding is as large as a cell. `cell_at` still answers, but may miss the nearest cell: in a pointy layout of size 1, the position (1e17, 3) gets row 0 and not row 2. At the grid's edge, it may fail for a cell's own center.
 - Lists are built whole, and one that doesn't fit in memory ends the program. So check a distance or a radius that comes from outside before you list its cells. A million cells take about 10 ms to list. Outlining them takes about half a second if they're solid, and about four seconds and 700 MB if none touch.
 
 ## What's proved
