@@ -8,7 +8,7 @@ pub type Thirds = Int where -3 * grid_radius - 2 <= it <= 3 * grid_radius + 2
 pub data Corner { q_thirds: Thirds, r_thirds: Thirds }
   where q_thirds % 3 != 0
     and (q_thirds - r_thirds) % 3 == 0
-    and (q_thirds + r_thirds).abs() <= 3 * grid_radius + 2
+    and -3 * grid_radius - 2 <= q_thirds + r_thirds <= 3 * grid_radius + 2
 
 // Returns the corner where a side starts, going clockwise. Corner 0 is at the upper right if points
 // face up, and at the right if flat sides do.
