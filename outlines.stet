@@ -30,6 +30,8 @@ pub fn outlines(cells: [Cell]) -> List<Outline> {
   spec var roots = List<Cell>()
   for at, walk in walks {
     invariant Grouping { outline_of, ungrouped, roots }.covers(walks, at, filled)
+
+    // Each walk so far is a border of its own group's outline.
     invariant roots.size == found.size and are_assembled(found, walks, at, roots, filled)
 
     spec before = found

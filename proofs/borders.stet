@@ -298,8 +298,6 @@ proof fn gaps_are_tight(toward_0: F64, toward_2: F64, cell: Cell) {
 
   claim gap_0.abs() <= 1.0000016, (gap_0 + gap_2).abs() <= 1.0000016, gap_2.abs() <= 1.0000016
   claim -420_000_000 <= cell.q <= 420_000_000, -420_000_000 <= cell.r <= 420_000_000
-
-  prove -420_000_000 <= cell.r - cell.q <= 420_000_000
 }
 
 // On one axis, it hardly matters whether the center is subtracted in pixels or in cell sizes.

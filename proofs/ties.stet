@@ -71,17 +71,17 @@ proof fn nudged_measures_find_the_owner(toward_0: F64, toward_2: F64, nudge: F64
     and owner.owns(corner.q_thirds, corner.r_thirds, 3)
 
   split_finds_the_whole(toward_0 + nudge, corner.whole_0())
+
+  // The other rest is as small, so the two don't carry.
   split_finds_the_whole(toward_2 + nudge, corner.whole_2())
 }
 
-// Two such rests are too small to carry.
 proof fn split_finds_the_whole(measure: F64, whole: Int) {
   require is_just_above(measure, whole)
 
   claim split(measure).0 == whole, 0.0 <= split(measure).1 <= 0.4
 
   (band, _) = split(measure)
-  prove (measure - F64(band)).abs() <= 1.1
   one_band_is_just_below(measure, whole, band)
 }
 
@@ -89,9 +89,4 @@ proof fn one_band_is_just_below(measure: F64, whole: Int, band: Int) {
   require is_just_above(measure, whole), is_small(band), -0.1 <= measure - F64(band) <= 1.00000001
 
   claim band == whole
-
-  prove -1 <= whole - band <= 1
-  prove -40_000_000 <= band <= 40_000_000
-  prove if whole - band == 1 { measure - F64(band) >= 1.00000005 }
-  prove if whole - band == -1 { measure - F64(band) <= -0.6 }
 }

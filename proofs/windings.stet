@@ -64,7 +64,6 @@ proof fn no_group_is_missed(
   claim grouping.outline_of.has(cell)
 
   side = Side { cell, direction: 0 }
-  prove grouping.is_valid(filled)
   if not grouping.outline_of.has(cell) {
     a_cell_is_connected_to_itself(cell, filled)
     if side.across(filled) is some(next) {
