@@ -143,3 +143,8 @@ test "a position that isn't finite is off the grid" {
   bad = each(F64.nan(), F64.infinity(), -F64.infinity())
   expect layout.cell_at(each(Point { x: bad, y: 0.0 }, Point { x: 0.0, y: bad })) fails OffGrid {}
 }
+
+test "a tiny layout doesn't settle a tie differently" {
+  layout = Layout(:pointy, 1e-320) catch _ { return }
+  expect layout.cell_at(layout.position(Cell(0, 0).corner(1))) == Cell(0, 1)
+}
