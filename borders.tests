@@ -1,3 +1,5 @@
+import random { Rng }
+
 type Exponent = Int where -300 <= it <= 289
 type Distant = Int where -100_000_000 <= it <= 100_000_000
 type Remote = Int where -10_000_000_000_000 <= it <= 10_000_000_000_000
@@ -28,6 +30,20 @@ fn Place.layout(self) -> Layout {
 // The second choice stays near the point (0, 0), however far out the origin is.
 fn Place.cell(self) -> Cell {
   each(Cell(@q >> @halvings, @r >> @halvings), distant_cell(@layout(), @setup.x, @setup.y))
+}
+
+// Tries a thousand layouts with sizes of every magnitude, and returns those that are accepted.
+fn accepted_layouts(edit rng: Rng) -> List<Layout> {
+  var layouts = List<Layout>()
+  for _ in 0..1000 {
+    orientation: Orientation = if rng.below(2) == 0 { :pointy } else { :flat }
+    size = (1.0 + rng.float()).ldexp(rng.below(2098) - 1074)
+    layout = Layout(orientation, size) catch _ { continue }
+    layouts.push(layout)
+  }
+
+  expect layouts.size > 100
+  layouts
 }
 
 // The rule as a user would apply it, for cells that are equally near.
@@ -147,4 +163,15 @@ test "a position that isn't finite is off the grid" {
 test "a tiny layout doesn't settle a tie differently" {
   layout = Layout(:pointy, 1e-320) catch _ { return }
   expect layout.cell_at(layout.position(Cell(0, 0).corner(1))) == Cell(0, 1)
+}
+
+test "in any layout, a corner goes to the cell that wins the tie" (seed: u64, q: i8, r: i8) {
+  var rng = random.new(seed)
+  cell = Cell(q, r)
+  for layout in accepted_layouts(edit rng) {
+    for side, point in layout.hexagon(cell) {
+      meeting = [cell, cell.neighbor(side), cell.neighbor((side + 5) % 6)]
+      expect layout.cell_at(point) == tie_winner(layout, meeting)
+    }
+  }
 }
