@@ -17,7 +17,7 @@
 7. No coordinate ever wraps around or is clamped: an answer is right, or the call fails. Only conversions to and from positions are rounded.
 
 ## Other rules
-- A layout is refused if its size isn't above zero, if its origin isn't finite, or if the two are so large that a far cell would have a corner with no finite position. Every other layout is accepted.
+- A layout is refused if its size isn't above zero, if its origin isn't finite, or if the two are so large that a far cell would have a corner with no finite position. Failing those, it's refused if its size is below 10^-300. Every other layout is accepted.
 - At the grid's edge, a range has just the cells that exist. A ring or `neighbors` fails instead, since callers count on its size and order.
 - A ring of radius 0 is the cell itself.
 - A negative number of turns goes counterclockwise. A group keeps its order when it's turned or mirrored.

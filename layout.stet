@@ -3,6 +3,9 @@ part of hexgrid
 
 const sqrt_3 = 1.7320508075688772
 
+// Below this, a corner's position would soon have too few digits to settle a tie.
+const min_size = 1e-300
+
 // A position in pixels, or in any other unit that the cell size is given in.
 pub type Point = Vec2<F64>
 
@@ -17,7 +20,7 @@ pub type Layout {
   pub readonly origin: Point,
 }
 
-pub type BadLayout = size_not_positive | origin_not_finite | too_large
+pub type BadLayout = size_not_positive | origin_not_finite | too_large | size_too_small
 
 BadLayout is Shown {
   fn text(self) -> Text {
@@ -25,6 +28,7 @@ BadLayout is Shown {
       :size_not_positive => "a cell's size has to be a number above zero"
       :origin_not_finite => "the grid's origin has to be finite"
       :too_large => "with that size and origin, far cells would have no finite position"
+      :size_too_small => "a cell's size has to be at least 1e-300"
     }
   }
 }
@@ -37,13 +41,16 @@ pub fn Layout.new(
   spec is_well_formed = size > 0.0 and origin.x.is_finite() and origin.y.is_finite()
 
   claim (fails :size_not_positive) == not (size > 0.0)
-  claim (succeeds or fails :too_large) == is_well_formed
+  claim (fails :origin_not_finite) == (size > 0.0 and not is_well_formed)
+  claim if succeeds { is_well_formed and size >= 1e-300 }
   claim if succeeds {
     result.orientation == orientation and result.size == size and result.origin == origin
   }
 
   // The prover only follows floats below 1e60, so larger layouts are left to the tests.
-  claim if 0.0 < size <= 1e40 and origin.x.abs() <= 1e55 and origin.y.abs() <= 1e55 { succeeds }
+  claim if 0.0 < size <= 1e40 and origin.x.abs() <= 1e55 and origin.y.abs() <= 1e55 {
+    if size < 1e-300 { fails :size_too_small } else { succeeds }
+  }
 
   if size.is_nan() or size <= 0.0 { fail :size_not_positive }
   if not origin.x.is_finite() or not origin.y.is_finite() { fail :origin_not_finite }
@@ -54,6 +61,7 @@ pub fn Layout.new(
   rightmost = moved.position(Cell { q: grid_radius, r: 0 }.corner(0))
   lowest = moved.position(Cell { q: 0, r: grid_radius }.corner(2))
   if not rightmost.x.is_finite() or not lowest.y.is_finite() { fail :too_large }
+  if size < min_size { fail :size_too_small }
   Layout { orientation, size, origin }
 }
 

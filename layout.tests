@@ -46,9 +46,14 @@ test "a layout that can't be drawn is refused" {
   expect Layout(:flat, each(1e300, F64.infinity())) fails :too_large
 }
 
-test "any size above zero is accepted, until the grid outgrows an F64" {
+test "a size below 1e-300 is too small" {
+  size = each(F64.from_bits(1), 1e-320, F64.smallest_normal(), 1e-300.nextafter(0.0))
+  expect Layout(each(Orientation.all), size) fails :size_too_small
+}
+
+test "any size from 1e-300 is accepted, until the grid outgrows an F64" {
   orientation = each(Orientation.all)
-  size = each(F64.from_bits(1), F64.smallest_normal(), 1e-100, 1e-7, 1.0, 1e100, 1e290)
+  size = each(1e-300, 1e-100, 1e-7, 1.0, 1e100, 1e290)
   origin = each(Point { x: 0.0, y: -0.0 }, Point { x: -1e300, y: 1e17 })
   layout = Layout(orientation, size, origin)
   expect layout.orientation == orientation and layout.size == size and layout.origin == origin
@@ -88,6 +93,7 @@ test "a refusal says what's wrong with the layout" {
   expect "{BadLayout.size_not_positive}".contains("above zero")
   expect "{BadLayout.origin_not_finite}".contains("origin has to be finite")
   expect "{BadLayout.too_large}".contains("no finite position")
+  expect "{BadLayout.size_too_small}".contains("at least 1e-300")
 }
 
 test "in any layout, every corner has a finite position" (size: F64, origin: Point, cell: Cell) {
