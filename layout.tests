@@ -117,3 +117,8 @@ test "the README's mirrors swap left and right, or top and bottom" (q: i8, r: i8
   expect layout.center(cell.mirrored(Cell(0, 0), upright)) == Point { x: -point.x, y: point.y }
   expect layout.center(cell.mirrored(Cell(0, 0), level)) == Point { x: point.x, y: -point.y }
 }
+
+test "a far origin doesn't make neighbors share a center" {
+  layout = Layout(:pointy, 1.0, Point { x: 1e17, y: 0.0 }) catch _ { return }
+  expect layout.center(Cell(1, 0)) != layout.center(Cell(0, 0))
+}
