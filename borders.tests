@@ -32,13 +32,29 @@ fn Place.cell(self) -> Cell {
   each(Cell(@q >> @halvings, @r >> @halvings), distant_cell(@layout(), @setup.x, @setup.y))
 }
 
-// Tries a thousand layouts with sizes of every magnitude, and returns those that are accepted.
+// A number of cell sizes. Rounding is worst close to the limit, so half of these are near it.
+fn any_distance(edit rng: Rng) -> F64 {
+  sign = if rng.chance(0.5) { 1.0 } else { -1.0 }
+  match rng.below(6) {
+    0 => 0.0
+    1 | 2 => sign * rng.float().ldexp(rng.below(70))
+    3 => sign * 1e14
+    else => sign * (0.7 + 0.35 * rng.float()) * 1e14
+  }
+}
+
+fn any_point(edit rng: Rng, size: F64) -> Point {
+  Point { x: any_distance(edit rng), y: any_distance(edit rng) } * size
+}
+
+// Tries a thousand layouts with sizes and origins of every magnitude, and returns those that are
+// accepted.
 fn accepted_layouts(edit rng: Rng) -> List<Layout> {
   var layouts = List<Layout>()
   for _ in 0..1000 {
-    orientation: Orientation = if rng.below(2) == 0 { :pointy } else { :flat }
+    orientation: Orientation = if rng.chance(0.5) { :pointy } else { :flat }
     size = (1.0 + rng.float()).ldexp(rng.below(2098) - 1074)
-    layout = Layout(orientation, size) catch _ { continue }
+    layout = Layout(orientation, size, any_point(edit rng, size)) catch _ { continue }
     layouts.push(layout)
   }
 
@@ -173,6 +189,16 @@ test "in any layout, a corner goes to the cell that wins the tie" (seed: u64, q:
     for side, point in layout.hexagon(cell) {
       meeting = [cell, cell.neighbor(side), cell.neighbor((side + 5) % 6)]
       expect layout.cell_at(point) == tie_winner(layout, meeting)
+    }
+  }
+}
+
+test "in any layout, the cells near the origin keep their shapes" (seed: u64, q: i8, r: i8) {
+  var rng = random.new(seed)
+  for layout in accepted_layouts(edit rng) {
+    for corner in Cell(q, r).corners() {
+      drawn = (layout.position(corner) - layout.origin) / layout.size
+      expect (drawn - Layout(layout.orientation, 1.0).position(corner)).length() < 0.02
     }
   }
 }
