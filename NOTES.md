@@ -4,7 +4,6 @@
 - **How far does the grid reach?** SPEC.md gives no limit, but integers have one. Here it ends 10^18 steps from cell (0, 0), so that distances and corners fit in an Int. A call that needs a cell beyond that fails.
 - **Which way is up?** SPEC.md doesn't say. Here y grows downward, as on a screen, and "clockwise" is as seen there.
 - **Who wins a tie?** SPEC.md only asks for one rule everywhere. Here it's the cell whose center is lowest on the screen, and then the one on the right.
-- **Should a layout be refused if its origin is so far out that F64s can't tell its cells apart?** SPEC.md lets the user choose any origin, so here it's accepted, and README.md says how far out a center still leads back to its cell.
 - **Should `cell_at` fail where rounding is as large as a cell?** That's from about 10^15 cell sizes out. SPEC.md gives every position a cell, so here it answers, though it may miss the nearest one. It could fail there instead, or use wider arithmetic, which is slower and still wouldn't make a center lead back.
 
 ## Rules that must always hold
@@ -17,7 +16,8 @@
 7. No coordinate ever wraps around or is clamped: an answer is right, or the call fails. Only conversions to and from positions are rounded.
 
 ## Other rules
-- A layout is refused if its size isn't above zero, if its origin isn't finite, or if the two are so large that a far cell would have a corner with no finite position. Failing those, it's refused if its size is below 10^-300. Every other layout is accepted.
+- A layout is refused if its size isn't above zero, if its origin isn't finite, or if the two are so large that a far cell would have a corner with no finite position. Failing those, it's refused if its size is below 10^-300, and then if its origin's x or y is more than 10^14 cell sizes from zero. Every other layout is accepted.
+- The limit of 10^14 cell sizes is the F64 `1e14 * size`, so that product is always accepted, and the next F64 never is.
 - At the grid's edge, a range has just the cells that exist. A ring or `neighbors` fails instead, since callers count on its size and order.
 - A ring of radius 0 is the cell itself.
 - A negative number of turns goes counterclockwise. A group keeps its order when it's turned or mirrored.

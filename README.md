@@ -62,9 +62,8 @@ A position on a border belongs to the cell whose center is lowest on the screen,
 
 ## Limits
 - The grid ends 10^18 steps from cell (0, 0). A call that needs a cell beyond that fails with `OffGrid`, as does `cell_at` for a position that isn't finite.
-- A layout is refused with `:size_too_small` if its size is below 10^-300.
+- A layout is refused with `:size_too_small` if its size is below 10^-300, and with `:origin_too_far` if its origin's x or y is more than 10^14 cell sizes from zero.
 - Positions are F64s, which get coarser away from the point (0, 0). A cell's center leads back to it while its q and r are within ±10^13, and the origin is also within 10^13 cell sizes of (0, 0). Ties on its borders follow the rule just as far.
-- A layout with an origin further out is accepted, but its cells may run together: with size 1 and origin (1e17, 0), cells (0, 0) and (1, 0) of a pointy layout have the same center.
 - From about 10^15 cell sizes out, rounding is as large as a cell. `cell_at` still answers, but may miss the nearest cell: in a pointy layout of size 1, the position (1e17, 3) gets row 0 and not row 2. At the grid's edge, it may fail for a cell's own center.
 - Lists are built whole, and one that doesn't fit in memory ends the program. So check a distance or a radius that comes from outside before you list its cells. A million cells take about 10 ms to list. Outlining them takes about half a second if they're solid, and about four seconds and 700 MB if none touch.
 
@@ -83,7 +82,7 @@ These hold for what `outlines` returns, for any list of cells.
 - Each border starts at its first corner in order of r and then q. Outlines, and the holes of each, are in the order of those corners, and `outer` is the border that has the group's first corner.
 
 These hold for positions. The prover can't follow very large floats, so some stop short of the limits above.
-- A size that isn't at least 10^-300, or an origin that isn't finite, is refused. Any other layout is accepted if its size is at most 10^40, and its origin's x and y are within ±10^55.
+- A size that isn't at least 10^-300, or an origin that isn't finite and within 10^14 cell sizes of zero, is refused. Any other layout is accepted if its size is at most 10^40, and its origin's x and y are within ±10^55.
 - For sizes from 10^-30 to 10^30, a cell's center leads back to it, while q and r are within ±10^13 and the origin is within 10^13 cell sizes of (0, 0).
 - For those sizes, `cell_at` succeeds while the position and the origin are within 10^8 cell sizes of (0, 0). The position is then in the hexagon around that cell's center, or at most three millionths of the size beyond its sides.
 - For those sizes, a corner's position goes to the cell that wins the tie there, while q and r are within ±10^7 and the origin is within 10^7 cell sizes of (0, 0).

@@ -150,15 +150,6 @@ test "a center leads back to its cell when the origin is remote too" (
   expect layout.cell_at(layout.center(Cell(q, r))) == Cell(q, r)
 }
 
-test "with an origin far beyond that, neighbors share a center, so only one is found" {
-  layout = Layout(:pointy, 1.0, Point { x: 1e17, y: 0.0 })
-  expect layout.center(Cell(1, 0)) == layout.center(Cell(0, 0))
-  expect layout.cell_at(layout.center(Cell(1, 0))) == Cell(0, 0)
-
-  // The next F64 is 16 to the right, and it still belongs to the nearest cell.
-  expect layout.cell_at(Point { x: 1e17 + 16.0, y: 0.0 }) == Cell(9, 0)
-}
-
 test "a position has a cell unless it's beyond the grid" (orientation: Orientation, point: Point) {
   if point.length() < 1.49e18 { _ = Layout(orientation, 1.0).cell_at(point) }
   if not (point.length() < 1.74e18) {

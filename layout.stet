@@ -6,6 +6,10 @@ const sqrt_3 = 1.7320508075688772
 // Below this, a corner's position would soon have too few digits to settle a tie.
 const min_size = 1e-300
 
+// How many cell sizes a point's x or y may be from zero. Ten times as far out, rounding is as large
+// as a cell.
+const max_sizes_out = 1e14
+
 // A position in pixels, or in any other unit that the cell size is given in.
 pub type Point = Vec2<F64>
 
@@ -20,7 +24,12 @@ pub type Layout {
   pub readonly origin: Point,
 }
 
-pub type BadLayout = size_not_positive | origin_not_finite | too_large | size_too_small
+pub type BadLayout =
+  | size_not_positive
+  | origin_not_finite
+  | too_large
+  | size_too_small
+  | origin_too_far
 
 BadLayout is Shown {
   fn text(self) -> Text {
@@ -29,6 +38,7 @@ BadLayout is Shown {
       :origin_not_finite => "the grid's origin has to be finite"
       :too_large => "with that size and origin, far cells would have no finite position"
       :size_too_small => "a cell's size has to be at least 1e-300"
+      :origin_too_far => "the origin's x and y have to be within 1e14 cell sizes of zero"
     }
   }
 }
@@ -39,17 +49,24 @@ pub fn Layout.new(
   origin: Point = Point { x: 0.0, y: 0.0 },
 ) -> Layout fails BadLayout {
   spec is_well_formed = size > 0.0 and origin.x.is_finite() and origin.y.is_finite()
+  spec has_near_origin = origin.x.abs() <= 1e14 * size and origin.y.abs() <= 1e14 * size
 
   claim (fails :size_not_positive) == not (size > 0.0)
   claim (fails :origin_not_finite) == (size > 0.0 and not is_well_formed)
-  claim if succeeds { is_well_formed and size >= 1e-300 }
+  claim if succeeds { is_well_formed and size >= 1e-300 and has_near_origin }
   claim if succeeds {
     result.orientation == orientation and result.size == size and result.origin == origin
   }
 
   // The prover only follows floats below 1e60, so larger layouts are left to the tests.
   claim if 0.0 < size <= 1e40 and origin.x.abs() <= 1e55 and origin.y.abs() <= 1e55 {
-    if size < 1e-300 { fails :size_too_small } else { succeeds }
+    if size < 1e-300 {
+      fails :size_too_small
+    } else if not has_near_origin {
+      fails :origin_too_far
+    } else {
+      succeeds
+    }
   }
 
   if size.is_nan() or size <= 0.0 { fail :size_not_positive }
@@ -62,7 +79,16 @@ pub fn Layout.new(
   lowest = moved.position(Cell { q: 0, r: grid_radius }.corner(2))
   if not rightmost.x.is_finite() or not lowest.y.is_finite() { fail :too_large }
   if size < min_size { fail :size_too_small }
-  Layout { orientation, size, origin }
+
+  layout = Layout { orientation, size, origin }
+  if not layout.can_place(origin) { fail :origin_too_far }
+  layout
+}
+
+// Whether F64s are fine enough at this point to tell the cells apart. It's false for a NaN.
+fn Layout.can_place(self, point: Point) -> Bool {
+  limit = max_sizes_out * @size
+  point.x.abs() <= limit and point.y.abs() <= limit
 }
 
 pub fn Layout.center(self, cell: Cell) -> Point { @point_at(3 * cell.q, 3 * cell.r) }

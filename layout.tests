@@ -54,14 +54,39 @@ test "a size below 1e-300 is too small" {
 test "any size from 1e-300 is accepted, until the grid outgrows an F64" {
   orientation = each(Orientation.all)
   size = each(1e-300, 1e-100, 1e-7, 1.0, 1e100, 1e290)
-  origin = each(Point { x: 0.0, y: -0.0 }, Point { x: -1e300, y: 1e17 })
+  origin = each(Point { x: 0.0, y: -0.0 }, Point { x: -1e14, y: 1e14 } * size)
   layout = Layout(orientation, size, origin)
   expect layout.orientation == orientation and layout.size == size and layout.origin == origin
 }
 
-test "any finite origin is accepted, if the cells are small enough" {
-  far = each(F64.max_value(), -F64.max_value())
-  expect Layout(each(Orientation.all), 1e270, Point { x: far, y: each(far, -far) }) succeeds
+test "an origin is refused from the first F64 that's more than 1e14 cell sizes from zero" {
+  orientation = each(Orientation.all)
+  size = each(1e-300, 0.3, 0.7, 1.0, 1e9, 1e290)
+  limit = 1e14 * size
+  way = each(Point { x: 1.0, y: 0.0 }, Point { x: 0.0, y: 1.0 }) * each(1.0, -1.0)
+  expect Layout(orientation, size, way * limit) succeeds
+  expect Layout(orientation, size, way * limit.nextafter(F64.infinity())) fails :origin_too_far
+}
+
+test "a far origin needs large cells" {
+  orientation = each(Orientation.all)
+  far = F64.max_value()
+  expect Layout(orientation, 1.0, Point { x: 1e17, y: 0.0 }) fails :origin_too_far
+  expect Layout(orientation, 1.0, Point { x: 0.0, y: -100000000000001.0 }) fails :origin_too_far
+  expect Layout(orientation, 1e270, Point { x: far, y: -far }) fails :origin_too_far
+  expect Layout(orientation, 1e4, Point { x: 1e17, y: 0.0 }) succeeds
+}
+
+test "a far origin is the last reason for a refusal" {
+  (orientation, far) = (each(Orientation.all), Point { x: 1e17, y: 0.0 })
+  expect Layout(orientation, 0.0, far) fails :size_not_positive
+  expect Layout(orientation, each(1.0, 1e-320), Point {
+    ..far,
+    y: F64.nan(),
+  }) fails :origin_not_finite
+
+  expect Layout(orientation, 1e291, far * 1e290) fails :too_large
+  expect Layout(orientation, 1e-320, far) fails :size_too_small
 }
 
 // The grid is a hexagon, so nothing is further out than the cells at its tips.
@@ -72,7 +97,8 @@ fn has_finite_tips(layout: Layout) -> Bool {
 
 test "a layout is too large from the first size at which a corner isn't finite" (x: i8, y: i8) {
   orientation = each(Orientation.all)
-  origin = Point { x: F64(x), y: F64(y) } / 128.0 * F64.max_value()
+  reach = each(1e304, F64.max_value())
+  origin = Point { x: F64(x), y: F64(y) } / 128.0 * reach
 
   // Positive floats are in the order of their bits, so this ends with two that are adjacent.
   var fits = 1.0, overflows = F64.infinity()
@@ -85,7 +111,12 @@ test "a layout is too large from the first size at which a corner isn't finite" 
     }
   }
 
-  expect Layout(orientation, fits, origin) succeeds
+  if origin.max_abs_component() <= 1e304 {
+    expect Layout(orientation, fits, origin) succeeds
+  } else {
+    expect Layout(orientation, fits, origin) fails :origin_too_far
+  }
+
   expect Layout(orientation, overflows, origin) fails :too_large
 }
 
@@ -94,6 +125,7 @@ test "a refusal says what's wrong with the layout" {
   expect "{BadLayout.origin_not_finite}".contains("origin has to be finite")
   expect "{BadLayout.too_large}".contains("no finite position")
   expect "{BadLayout.size_too_small}".contains("at least 1e-300")
+  expect "{BadLayout.origin_too_far}".contains("within 1e14 cell sizes")
 }
 
 test "in any layout, every corner has a finite position" (size: F64, origin: Point, cell: Cell) {
@@ -116,9 +148,4 @@ test "the README's mirrors swap left and right, or top and bottom" (q: i8, r: i8
   point = layout.center(cell)
   expect layout.center(cell.mirrored(Cell(0, 0), upright)) == Point { x: -point.x, y: point.y }
   expect layout.center(cell.mirrored(Cell(0, 0), level)) == Point { x: point.x, y: -point.y }
-}
-
-test "a far origin doesn't make neighbors share a center" {
-  layout = Layout(:pointy, 1.0, Point { x: 1e17, y: 0.0 }) catch _ { return }
-  expect layout.center(Cell(1, 0)) != layout.center(Cell(0, 0))
 }
