@@ -193,3 +193,8 @@ test "in any layout, the cells near the origin keep their shapes" (seed: u64, q:
     }
   }
 }
+
+test "a stray huge value doesn't get the wrong row" {
+  cell = Layout(:pointy, 1.0).cell_at(Point { x: 1e17, y: 3.0 }) catch OffGrid(_) { return }
+  expect cell.r == 2
+}
