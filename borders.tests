@@ -47,6 +47,12 @@ fn any_point(edit rng: Rng, size: F64) -> Point {
   Point { x: any_distance(edit rng), y: any_distance(edit rng) } * size
 }
 
+// Half of these are about as far from the origin as a position within the limit can be.
+fn any_cell(edit rng: Rng) -> Cell {
+  reach = if rng.chance(0.5) { 200_000_000_000_000 } else { (grid_radius / 2) >> rng.below(60) }
+  Cell(rng.between(-reach, reach), rng.between(-reach, reach))
+}
+
 // Tries a thousand layouts with sizes and origins of every magnitude, and returns those that are
 // accepted.
 fn accepted_layouts(edit rng: Rng) -> List<Layout> {
@@ -72,6 +78,46 @@ fn clearance(layout: Layout, corner: Point) -> F64 {
   furthest = corner.abs().max(layout.origin.abs()) / layout.size
   from_border = max(1.1e-6, 6e-15 * max(furthest.x, furthest.y))
   from_border * 2.0 / 3.0.sqrt()
+}
+
+// A model of how many sizes a position is outside a cell's true hexagon. It's good to about 1e-15
+// anywhere within the limits, since the large numbers cancel before anything is rounded.
+fn distance_outside(layout: Layout, position: Point, cell: Cell) -> F64 {
+  (cos_30, cos_30_rest) = (0.8660254037844386, 5.0175421109034514e-17)
+  (x, x_rest) = sizes_between(layout.origin.x, position.x, layout.size)
+  (y, y_rest) = sizes_between(layout.origin.y, position.y, layout.size)
+
+  // A flat hexagon is a pointy one with x and y swapped.
+  (whole, rest, halves, rows) = match layout.orientation {
+    :pointy => (Point { x, y }, Point { x: x_rest, y: y_rest }, 2 * cell.q + cell.r, cell.r)
+    :flat => (Point { x: y, y: x }, Point { x: y_rest, y: x_rest }, cell.q + 2 * cell.r, cell.q)
+  }
+
+  across = F64(-halves).mul_add(cos_30, whole.x) - F64(halves) * cos_30_rest
+  away = (Point { x: across, y: F64(-rows).mul_add(1.5, whole.y) } + rest).abs()
+
+  // By symmetry, only two of the sides matter.
+  (upright, slanted) = (Point { x: 1.0, y: 0.0 }, Point { x: 0.5, y: cos_30 })
+  outward = if away.dot(upright) > away.dot(slanted) { upright } else { slanted }
+  if away.dot(outward) <= cos_30 { return 0.0 }
+  (away.dot(outward) - cos_30).hypot(max(away.cross(outward).abs() - 0.5, 0.0))
+}
+
+// Returns a whole number of sizes, and the small part that's left over.
+fn sizes_between(from: F64, to: F64, size: F64) -> (F64, F64) {
+  (from_whole, to_whole) = ((from / size).round(), (to / size).round())
+  rest = (-to_whole).mul_add(size, to) - (-from_whole).mul_add(size, from)
+  (to_whole - from_whole, rest / size)
+}
+
+// README.md's margin for ties, in cell sizes.
+fn tie_margin(layout: Layout, position: Point) -> F64 {
+  furthest = position.abs().max(layout.origin.abs()) / layout.size
+  (1e-14 * max(furthest.x, furthest.y)).clamp(1.1e-6, 0.3)
+}
+
+fn is_within_limit(layout: Layout, position: Point) -> Bool {
+  [position.x, position.y].all(value => value.abs() <= 1e14 * layout.size)
 }
 
 test "a position belongs to the cell with the nearest center" (setup: Setup, x: i32, y: i32) {
@@ -197,4 +243,30 @@ test "in any layout, the cells near the origin keep their shapes" (seed: u64, q:
 test "a stray huge value doesn't get the wrong row" {
   cell = Layout(:pointy, 1.0).cell_at(Point { x: 1e17, y: 3.0 }) catch OffGrid(_) { return }
   expect cell.r == 2
+}
+
+test "in any layout, a position gets its nearest cell, unless it's refused" (seed: u64) {
+  var rng = random.new(seed)
+  for layout in accepted_layouts(edit rng) {
+    position = any_point(edit rng, layout.size)
+    cell = layout.cell_at(position) catch OffGrid(_) {
+      expect not is_within_limit(layout, position)
+      continue
+    }
+
+    expect distance_outside(layout, position, cell) <= tie_margin(layout, position)
+  }
+}
+
+test "in any layout, a center never leads to another cell" (seed: u64) {
+  var rng = random.new(seed)
+  for layout in accepted_layouts(edit rng) {
+    cell = any_cell(edit rng)
+    found = layout.cell_at(layout.center(cell)) catch OffGrid(_) {
+      expect not is_within_limit(layout, layout.center(cell))
+      continue
+    }
+
+    expect found == cell
+  }
 }
