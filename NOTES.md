@@ -1,19 +1,17 @@
 # Notes
 
 ## Open questions
-- **How far does the grid reach?** SPEC.md gives no limit, but integers have one. Here it ends 10^18 steps from cell (0, 0), so that distances and corners fit in an Int. A call that needs a cell beyond that fails.
-- **Which way is up?** SPEC.md doesn't say. Here y grows downward, as on a screen, and "clockwise" is as seen there.
-- **Who wins a tie?** SPEC.md only asks for one rule everywhere. Here it's the cell whose center is lowest on the screen, and then the one on the right.
-- **Should `cell_at` fail where rounding is as large as a cell?** That's from about 10^15 cell sizes out. SPEC.md gives every position a cell, so here it answers, though it may miss the nearest one. It could fail there instead, or use wider arithmetic, which is slower and still wouldn't make a center lead back.
+None.
 
 ## Rules that must always hold
-1. Every position belongs to one cell, the nearest, and a tie on a border is settled the same way everywhere, within README.md's limits on rounding.
+1. In any layout that's accepted, a position gets its nearest cell, or the call fails. It fails only if the position isn't finite, or its x or y is more than 10^14 cell sizes from zero. The only exception is README.md's margin for ties, within which a position may count as on a border. A tie on a border is settled the same way everywhere.
 2. Six turns restore a cell exactly, as do two reflections in one mirror. Neither changes the shape of a group.
 3. A trip through row numbering and back restores a cell exactly.
 4. A line has one more cell than its distance, each a neighbor of the last, and it runs from its start to its end.
 5. A ring, a range or an intersection of ranges lists every cell that's in it, once, and no other.
 6. The outlines of a set of cells enclose those cells and no others. Each border is closed, and each hole belongs to the group around it.
-7. No coordinate ever wraps around or is clamped: an answer is right, or the call fails. Only conversions to and from positions are rounded.
+7. No coordinate ever wraps around or is clamped: an answer is right, or the call fails. For a position, the right answer is its nearest cell, with the margin for ties as the only exception.
+8. In any layout that's accepted, a cell's center leads back to that cell, or the call fails. It never leads to another.
 
 ## Other rules
 - A layout is refused if its size isn't above zero, if its origin isn't finite, or if the two are so large that a far cell would have a corner with no finite position. Failing those, it's refused if its size is below 10^-300, and then if its origin's x or y is more than 10^14 cell sizes from zero. Every other layout is accepted.

@@ -58,13 +58,13 @@ As on a screen, y grows downward. Directions, sides and corners are numbered clo
 | Pointy | `:through_corner(2)` | `:through_side(0)` |
 | Flat | `:through_side(1)` | `:through_corner(0)` |
 
-A position on a border belongs to the cell whose center is lowest on the screen, and then to the one on the right. Lines follow the same rule. So that rounding can't decide a tie, a position that's less than about a millionth of the cell size from a border may count as on it. Rounding grows further out, so if the position or the origin is more than 10^8 cell sizes from the point (0, 0), that margin is up to 10^-14 of its distance.
+A position on a border belongs to the cell whose center is lowest on the screen, and then to the one on the right. Lines follow the same rule. So that rounding can't decide a tie, a position that's less than about a millionth of the cell size from a border may count as on it. Rounding grows further out, so if the position or the origin is more than 10^8 cell sizes from the point (0, 0), that margin is up to 10^-14 of its distance, and never more than 0.3 of the cell size.
 
 ## Limits
-- The grid ends 10^18 steps from cell (0, 0). A call that needs a cell beyond that fails with `OffGrid`, as does `cell_at` for a position that isn't finite.
-- A layout is refused with `:size_too_small` if its size is below 10^-300, and with `:origin_too_far` if its origin's x or y is more than 10^14 cell sizes from zero.
-- Positions are F64s, which get coarser away from the point (0, 0). A cell's center leads back to it while its q and r are within ±10^13, and the origin is also within 10^13 cell sizes of (0, 0). Ties on its borders follow the rule just as far.
-- From about 10^15 cell sizes out, rounding is as large as a cell. `cell_at` still answers, but may miss the nearest cell: in a pointy layout of size 1, the position (1e17, 3) gets row 0 and not row 2. At the grid's edge, it may fail for a cell's own center.
+- The grid ends 10^18 steps from cell (0, 0). A call that needs a cell beyond that fails with `OffGrid`. Calls that take only cells reach the whole grid, and `center`, `position` and `hexagon` answer for every cell.
+- Positions are F64s, which get coarser away from the point (0, 0). So `cell_at` fails with `OffGrid` if a position isn't finite, or if its x or y is more than 10^14 cell sizes from zero.
+- A layout is refused with `:size_too_small` if its size is below 10^-300, and with `:origin_too_far` if its origin's x or y is more than 10^14 cell sizes from zero. A value that's exactly at a limit is accepted.
+- Within these limits, a position gets its nearest cell, apart from the margin for ties. **At worst, it's 0.3 of the cell size outside the cell that it's given.** A cell's center leads back to that cell, or fails if it's beyond the limit.
 - Lists are built whole, and one that doesn't fit in memory ends the program. So check a distance or a radius that comes from outside before you list its cells. A million cells take about 10 ms to list. Outlining them takes about half a second if they're solid, and about four seconds and 700 MB if none touch.
 
 ## What's proved
@@ -90,7 +90,7 @@ These hold for positions. The prover can't follow very large floats, so some sto
 
 ## What's only tested
 - That ties go the same way in floating point along a side, and at corners further out, and that only a position within the stated margin of a border counts as on it.
-- Positions at other sizes, or further out, up to the grid's edge and beyond it.
+- Positions at other sizes, or further out, up to the limit.
 - That a layout is refused as too large just when one of its corners would have no finite position.
 - Where things are on the screen: the positions of centers and corners, that directions are numbered clockwise, and that each stagger pushes the rows or columns that it names.
 - That `outer` by itself goes clockwise and each hole counterclockwise, and that the order of the cells and any repeats make no difference. Outlines are compared with a model that treats them as polygons.

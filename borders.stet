@@ -21,8 +21,14 @@ type Band = Int where -max_band <= it <= max_band
 const max_band = 2 * grid_radius + 2
 
 // Returns the cell whose center is nearest. On a border, that's the cell whose center is lowest on
-// the screen, and then the one on the right. A position that isn't finite is off the grid.
+// the screen, and then the one on the right. It fails if the position isn't finite, or if its x or
+// y is more than 1e14 cell sizes from zero.
 pub fn Layout.cell_at(self, position: Point) -> Cell fails OffGrid {
+  claim if succeeds {
+    position.x.abs() <= 1e14 * @size and position.y.abs() <= 1e14 * @size
+  }
+
+  if not @can_place(position) { fail OffGrid {} }
   (toward_0, toward_2) = @measures(position)
   cell_with_measures(toward_0, toward_2, @nudge(position))
 }

@@ -196,21 +196,59 @@ test "a center leads back to its cell when the origin is remote too" (
   expect layout.cell_at(layout.center(Cell(q, r))) == Cell(q, r)
 }
 
-test "a position has a cell unless it's beyond the grid" (orientation: Orientation, point: Point) {
-  if point.length() < 1.49e18 { _ = Layout(orientation, 1.0).cell_at(point) }
-  if not (point.length() < 1.74e18) {
-    expect Layout(orientation, 1.0).cell_at(point) fails OffGrid {}
+test "a position has a cell just when it's within the limit" (point: Point) {
+  layout = Layout(each(Orientation.all), 1.0)
+  if is_within_limit(layout, point) {
+    expect layout.cell_at(point) succeeds
+  } else {
+    expect layout.cell_at(point) fails OffGrid {}
   }
 }
 
-test "positions have cells right up to the grid's edge, and none beyond it" (along: u8) {
+test "positions have cells right up to the limit, and none beyond it" (along: i8) {
+  size = each(1e-300, 0.3, 0.7, 1.0, 1e9, 1e290)
+  limit = 1e14 * size
+  layout = Layout(each(Orientation.all), size, Point { x: limit, y: limit } * each(-1.0, 0.0, 1.0))
+  way = each(Point { x: 1.0, y: 0.0 }, Point { x: 0.0, y: 1.0 }) * each(1.0, -1.0)
+  aside = way.perpendicular() * (F64(along) / 128.0 * limit)
+
+  edge = way * limit + aside
+  expect distance_outside(layout, edge, layout.cell_at(edge)) <= 0.3
+  expect layout.cell_at(way * limit.nextafter(F64.infinity()) + aside) fails OffGrid {}
+}
+
+test "a stray huge value is refused" {
+  stray = each(
+    Point { x: 1e17, y: 3.0 },
+    Point { x: 3.0, y: -1e17 },
+    Point { x: 100000000000001.0, y: 3.0 },
+  )
+
+  expect Layout(:pointy, 1.0).cell_at(stray) fails OffGrid {}
+}
+
+test "the limit counts cell sizes" {
+  expect Layout(:flat, 1.0).cell_at(Point { x: 1e14, y: 1e14 })
+    == Cell(66666666666667, 24401693585629)
+  expect Layout(:pointy, 1e9).cell_at(Point { x: 1.8e18, y: 3e9 }) == Cell(1039230484, 2)
+}
+
+test "the limit counts from zero, and not from the origin" {
+  layout = Layout(:pointy, 1.0, Point { x: 1e14, y: 0.0 })
+  expect layout.cell_at(Point { x: 1e14, y: 3.0 }) == Cell(-1, 2)
+  expect layout.cell_at(Point { x: 100000000000001.0, y: 3.0 }) fails OffGrid {}
+}
+
+test "a cell at the grid's edge has a center, which is too far out to place" (along: u8) {
   layout = Layout(each(Orientation.all), 1.0)
   r = grid_radius / 256 * Int(along)
-  edge = Cell(grid_radius - r, r).turned(Cell(0, 0), each(0..6))
+  center = layout.center(Cell(grid_radius - r, r).turned(Cell(0, 0), each(0..6)))
+  expect 1.49e18 < center.length() < 1.74e18
+  expect layout.cell_at(center) fails OffGrid {}
+}
 
-  // Out there, one F64 is up to 256 cell sizes from the next. These are 10,000 cells from the edge.
-  expect 9_000 <= layout.cell_at(layout.center(edge) * (1.0 - 1e-14)).distance(edge) <= 11_000
-  expect layout.cell_at(layout.center(edge) * (1.0 + 1e-14)) fails OffGrid {}
+test "the failure's message covers both the grid's edge and the limit" {
+  expect "{OffGrid {}}".contains("edge of the hexagonal grid, or isn't within 1e14 cell sizes")
 }
 
 test "a position that isn't finite is off the grid" {
@@ -221,11 +259,13 @@ test "a position that isn't finite is off the grid" {
 
 test "in any layout, a corner goes to the cell that wins the tie" (seed: u64, q: i8, r: i8) {
   var rng = random.new(seed)
-  cell = Cell(q, r)
   for layout in accepted_layouts(edit rng) {
-    for side, point in layout.hexagon(cell) {
-      meeting = [cell, cell.neighbor(side), cell.neighbor((side + 5) % 6)]
-      expect layout.cell_at(point) == tie_winner(layout, meeting)
+    for cell in [Cell(q, r), any_cell(edit rng)] {
+      for side, point in layout.hexagon(cell) {
+        if not is_within_limit(layout, point) { continue }
+        meeting = [cell, cell.neighbor(side), cell.neighbor((side + 5) % 6)]
+        expect layout.cell_at(point) == tie_winner(layout, meeting)
+      }
     }
   }
 }
@@ -238,11 +278,6 @@ test "in any layout, the cells near the origin keep their shapes" (seed: u64, q:
       expect (drawn - Layout(layout.orientation, 1.0).position(corner)).length() < 0.02
     }
   }
-}
-
-test "a stray huge value doesn't get the wrong row" {
-  cell = Layout(:pointy, 1.0).cell_at(Point { x: 1e17, y: 3.0 }) catch OffGrid(_) { return }
-  expect cell.r == 2
 }
 
 test "in any layout, a position gets its nearest cell, unless it's refused" (seed: u64) {

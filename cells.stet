@@ -10,11 +10,14 @@ pub type Coordinate = Int where -grid_radius <= it <= grid_radius
 // A cell in axial coordinates: q grows in direction 0, and r in direction 1.
 pub data Cell { q: Coordinate, r: Coordinate } where -grid_radius <= q + r <= grid_radius
 
-// The failure of a call that needs a cell beyond `grid_radius`.
+// The failure of a call that needs a cell beyond `grid_radius`, or is given a position that's too
+// far out to place.
 pub data OffGrid {}
 
 OffGrid is Shown {
-  fn text(self) -> Text { "that's beyond the edge of the hexagonal grid" }
+  fn text(self) -> Text {
+    "that's beyond the edge of the hexagonal grid, or isn't within 1e14 cell sizes of zero"
+  }
 }
 
 // One of a cell's six sides, numbered clockwise. Direction 0 is to the right if points face up, and
