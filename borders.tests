@@ -270,6 +270,19 @@ test "in any layout, a corner goes to the cell that wins the tie" (seed: u64, q:
   }
 }
 
+test "in any layout, the middle of a side goes to the cell that wins the tie" (seed: u64) {
+  var rng = random.new(seed)
+  for layout in accepted_layouts(edit rng) {
+    cell = any_cell(edit rng)
+    corners = layout.hexagon(cell)
+    for side, start in corners {
+      point = start + (corners[(side + 1) % 6] - start) / 2.0
+      if not is_within_limit(layout, point) { continue }
+      expect layout.cell_at(point) == tie_winner(layout, [cell, cell.neighbor(side)])
+    }
+  }
+}
+
 test "in any layout, the cells near the origin keep their shapes" (seed: u64, q: i8, r: i8) {
   var rng = random.new(seed)
   for layout in accepted_layouts(edit rng) {
@@ -291,6 +304,13 @@ test "in any layout, a position gets its nearest cell, unless it's refused" (see
 
     expect distance_outside(layout, position, cell) <= tie_margin(layout, position)
   }
+}
+
+test "a position can be nearly as far outside its cell as README.md says" {
+  layout =
+    Layout(:flat, 1.5507284243829731, Point { x: -145958372449289.91, y: -146506482131796.03 })
+  position = Point { x: 146090096648706.31, y: 150208570681874.56 }
+  expect distance_outside(layout, position, layout.cell_at(position)).is_near(0.2809, 0.0001)
 }
 
 test "in any layout, a center never leads to another cell" (seed: u64) {
