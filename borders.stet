@@ -137,6 +137,7 @@ pub proof fn a_center_leads_back(layout: Layout, cell: Cell) {
 
   (toward_0, toward_2) = layout.measures(layout.center(cell))
   nudge = layout.nudge(layout.center(cell))
+  a_center_can_be_placed(layout, cell)
   a_center_has_nearly_whole_measures(layout, cell)
   a_center_has_a_nudge(layout, cell)
   measures_find_a_near_owner(toward_0, toward_2, nudge)

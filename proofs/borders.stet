@@ -156,6 +156,27 @@ proof fn a_center_has_a_nudge(layout: Layout, cell: Cell) {
   the_nudge_is_a_number(layout, layout.center(cell))
 }
 
+proof fn a_center_can_be_placed(layout: Layout, cell: Cell) {
+  require layout.is_within(layout.origin, 1e13), is_in_reach(cell.q), is_in_reach(cell.r)
+
+  claim layout.can_place(layout.center(cell))
+
+  (q, r) = (cell.q, cell.r)
+  if layout.orientation == :pointy {
+    pixels_stay_near(F64((2 * (3 * q) + 3 * r) / 3) * sqrt_3 / 2.0, layout.origin.x, layout.size)
+    pixels_stay_near(F64(3 * r) / 2.0, layout.origin.y, layout.size)
+  } else {
+    pixels_stay_near(F64(3 * q) / 2.0, layout.origin.x, layout.size)
+    pixels_stay_near(F64((3 * q + 2 * (3 * r)) / 3) * sqrt_3 / 2.0, layout.origin.y, layout.size)
+  }
+}
+
+proof fn pixels_stay_near(away: F64, origin: F64, size: F64) {
+  require 1e-30 <= size <= 1e30, origin.abs() <= 1e13 * size, away.abs() <= 3e13
+
+  claim (origin + away * size).abs() <= 1e14 * size
+}
+
 proof fn the_nudge_is_a_number(layout: Layout, position: Point) {
   require layout.is_within(layout.origin, 1e13), position.x.abs() <= 1e45, position.y.abs() <= 1e45
 
@@ -208,6 +229,7 @@ proof fn near_positions_have_small_measures(layout: Layout, position: Point) {
   claim point.x.abs() <= 2.1e8, point.y.abs() <= 2.1e8
   claim layout.measures(position).0.abs() <= 4e8, layout.measures(position).1.abs() <= 4e8
   claim layout.nudge(position) == min_nudge
+  claim layout.can_place(position)
 
   prove point.x.abs() <= 2.1e8 and point.y.abs() <= 2.1e8
 }
