@@ -83,7 +83,8 @@ These hold for what `outlines` returns, for any list of cells.
 
 These hold for positions. The prover can't follow very large floats, so some stop short of the limits above.
 - A size that isn't at least 10^-300, or an origin that isn't finite and within 10^14 cell sizes of zero, is refused. Any other layout is accepted if its size is at most 10^40, and its origin's x and y are within ±10^55.
-- For sizes from 10^-30 to 10^30, a cell's center leads back to it, while q and r are within ±10^13 and the origin is within 10^13 cell sizes of (0, 0).
+- `cell_at` fails for a position whose x or y is more than 10^14 cell sizes from zero.
+- For sizes from 10^-30 to 10^30, with any origin that's accepted, a cell's center leads back to it if it's within that limit, and fails otherwise. It's always within the limit if q and r are within ±10^13 and the origin is within 10^13 cell sizes of (0, 0).
 - For those sizes, `cell_at` succeeds while the position and the origin are within 10^8 cell sizes of (0, 0). The position is then in the hexagon around that cell's center, or at most three millionths of the size beyond its sides.
 - For those sizes, a corner's position goes to the cell that wins the tie there, while q and r are within ±10^7 and the origin is within 10^7 cell sizes of (0, 0).
 - In exact arithmetic, the last step of `cell_at` picks the nearest center, and settles every tie by the one rule.

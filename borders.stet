@@ -59,8 +59,8 @@ fn cell_with_measures(toward_0: F64, toward_2: F64, nudge: F64) -> Cell fails Of
 }
 
 fn split(measure: F64) -> (Band, F64) fails OffGrid {
-  claim if measure.abs() <= 2e14 { succeeds and F64(result.0) == measure.floor() }
-  claim if measure.abs() <= 2e14 { succeeds and is_split(measure, result.0, result.1) }
+  claim if measure.abs() <= 3.3e14 { succeeds and F64(result.0) == measure.floor() }
+  claim if measure.abs() <= 3.3e14 { succeeds and is_split(measure, result.0, result.1) }
 
   whole = measure.floor()
   band = whole.to_int(-max_band, max_band) else fail OffGrid {}
@@ -129,20 +129,34 @@ pub proof fn a_position_is_in_its_cell(layout: Layout, position: Point) {
   a_near_owner_has_the_position(layout, position, cell_with_measures(toward_0, toward_2, nudge))
 }
 
+pub proof fn a_center_leads_back_or_fails(layout: Layout, cell: Cell) {
+  require layout.is_within(layout.origin, 1e14)
+
+  claim if layout.is_within(layout.center(cell), 1e14) {
+    layout.cell_at(layout.center(cell)) == cell
+  } else {
+    layout.cell_at(layout.center(cell)) fails
+  }
+
+  if layout.can_place(layout.center(cell)) {
+    (toward_0, toward_2) = layout.measures(layout.center(cell))
+    nudge = layout.nudge(layout.center(cell))
+    a_center_has_nearly_whole_measures(layout, cell)
+    the_nudge_is_a_number(layout, layout.center(cell))
+    measures_find_a_near_owner(toward_0, toward_2, nudge)
+    owner = cell_with_measures(toward_0, toward_2, nudge)
+    a_center_has_one_near_owner(toward_0, toward_2, nudge, cell, owner)
+  }
+}
+
 pub proof fn a_center_leads_back(layout: Layout, cell: Cell) {
   require layout.is_within(layout.origin, 1e13)
   require cell.q.abs() <= 10_000_000_000_000, cell.r.abs() <= 10_000_000_000_000
 
   claim layout.cell_at(layout.center(cell)) == cell
 
-  (toward_0, toward_2) = layout.measures(layout.center(cell))
-  nudge = layout.nudge(layout.center(cell))
   a_center_can_be_placed(layout, cell)
-  a_center_has_nearly_whole_measures(layout, cell)
-  a_center_has_a_nudge(layout, cell)
-  measures_find_a_near_owner(toward_0, toward_2, nudge)
-  owner = cell_with_measures(toward_0, toward_2, nudge)
-  a_center_has_one_near_owner(toward_0, toward_2, nudge, cell, owner)
+  a_center_leads_back_or_fails(layout, cell)
 }
 
 // Three cells tie at a corner, and rounding never decides which of them gets it. Further out,

@@ -2,13 +2,16 @@
 part of hexgrid
 
 // Whether an F64 holds the number exactly, with room to spare.
-spec fn is_small(whole: Int) -> Bool { -300_000_000_000_000 <= whole <= 300_000_000_000_000 }
+spec fn is_small(whole: Int) -> Bool { -400_000_000_000_000 <= whole <= 400_000_000_000_000 }
 
 spec fn is_split(measure: F64, band: Int, rest: F64) -> Bool {
   is_small(band) and 0.0 <= rest <= 1.0 and (measure - F64(band) - rest).abs() <= 1e-9
 }
 
-// The most that the nudge and its rounding can change a measure of up to 1e14.
+// No measure is larger than this, if the position and the origin are within the limit.
+const max_measure = 3.2e14
+
+// The most that the nudge and its rounding can change a measure.
 spec fn slack(measure: F64, nudge: F64) -> F64 {
   if measure.abs() <= 4e8 and nudge <= min_nudge { 7.5e-7 } else { 0.14 }
 }
@@ -23,7 +26,7 @@ spec fn nearly_owns(cell: Cell, toward_0: F64, toward_2: F64, nudge: F64) -> Boo
 }
 
 proof fn measures_find_a_near_owner(toward_0: F64, toward_2: F64, nudge: F64) {
-  require toward_0.abs() <= 1e14, toward_2.abs() <= 1e14, 0.0 <= nudge <= max_nudge
+  require toward_0.abs() <= max_measure, toward_2.abs() <= max_measure, 0.0 <= nudge <= max_nudge
 
   claim nearly_owns(cell_with_measures(toward_0, toward_2, nudge), toward_0, toward_2, nudge)
 
@@ -71,7 +74,7 @@ spec fn is_gap(gap: Gap) -> Bool {
 }
 
 proof fn rest_gives_the_gap(measure: F64, nudge: F64, band: Int, rest: F64, whole: Int) {
-  require measure.abs() <= 1e14, 0.0 <= nudge <= max_nudge
+  require measure.abs() <= max_measure, 0.0 <= nudge <= max_nudge
   require is_split(measure + nudge, band, rest), 0 <= whole - band <= 1
 
   claim is_small(whole)
@@ -86,10 +89,38 @@ proof fn rest_gives_the_gap(measure: F64, nudge: F64, band: Int, rest: F64, whol
   prove (measure + nudge - F64(band)).abs() <= 2.0
   prove (measure - F64(band)).abs() <= 2.0
   prove (measure - F64(whole)).abs() <= 2.0
-  prove (measure - F64(band) - rest).abs() <= 0.113
+  prove (measure - F64(band) - rest).abs() <= 0.138
   prove if measure.abs() <= 4e8 and nudge <= min_nudge {
     (measure - F64(band) - rest).abs() <= 6e-7
   }
+
+  if whole != band { the_next_whole_is_one_on(measure, band, whole) }
+}
+
+proof fn the_next_whole_is_one_on(measure: F64, low: Int, high: Int) {
+  require is_small(low), high == low + 1, measure.abs() <= max_measure
+  require (measure - F64(low)).abs() <= 2.0, (measure - F64(high)).abs() <= 2.0
+
+  claim (measure - F64(low) - (measure - F64(high)) - 1.0).abs() <= 1e-9
+
+  wholes_are_exact(low)
+  prove identical(F64(high), F64(low + 1))
+  gaps_differ_by_one(measure, F64(low), F64(high))
+}
+
+proof fn wholes_are_exact(whole: Int) {
+  require is_small(whole)
+
+  claim (F64(whole + 1) - F64(whole)).abs() <= 2.0
+  claim (F64(whole + 1) - F64(whole) - 1.0).abs() <= 1e-10
+}
+
+proof fn gaps_differ_by_one(measure: F64, low: F64, high: F64) {
+  require measure.abs() <= max_measure, low.abs() <= 5e14, high.abs() <= 5e14
+  require (measure - low).abs() <= 2.0, (measure - high).abs() <= 2.0
+  require (high - low).abs() <= 2.0, (high - low - 1.0).abs() <= 1e-10
+
+  claim (measure - low - (measure - high) - 1.0).abs() <= 1e-9
 }
 
 proof fn gaps_add_up(a: Gap, b: Gap) {
@@ -112,7 +143,7 @@ proof fn gaps_add_up(a: Gap, b: Gap) {
 }
 
 spec fn is_near_whole(measure: F64, whole: Int) -> Bool {
-  is_small(whole) and measure.abs() <= 1e14 and (measure - F64(whole)).abs() <= 0.3
+  is_small(whole) and measure.abs() <= max_measure and (measure - F64(whole)).abs() <= 0.3
 }
 
 spec fn is_in_reach(coordinate: Int) -> Bool {
@@ -120,40 +151,54 @@ spec fn is_in_reach(coordinate: Int) -> Bool {
 }
 
 proof fn a_center_has_nearly_whole_measures(layout: Layout, cell: Cell) {
-  require layout.is_within(layout.origin, 1e13), is_in_reach(cell.q), is_in_reach(cell.r)
+  require layout.is_within(layout.origin, 1e14), layout.is_within(layout.center(cell), 1e14)
 
   spec measures = layout.measures(layout.center(cell))
 
   claim is_near_whole(measures.0, 2 * cell.q + cell.r), is_near_whole(measures.1, cell.r - cell.q)
 
   (q, r) = (cell.q, cell.r)
-  center = layout.center(cell)
-  point = (center - layout.origin) / layout.size
+  (center, origin, size) = (layout.center(cell), layout.origin, layout.size)
+  point = (center - origin) / size
   if layout.orientation == :pointy {
+    (x, y) = (F64(2 * q + r) * sqrt_3 / 2.0, F64(3 * r) / 2.0)
     prove (2 * (3 * q) + 3 * r) / 3 == 2 * q + r
-    prove identical(center.x, layout.origin.x + F64(2 * q + r) * sqrt_3 / 2.0 * layout.size)
-    prove identical(center.y, layout.origin.y + F64(3 * r) / 2.0 * layout.size)
-    prove (point.x - F64(2 * q + r) * sqrt_3 / 2.0).abs() <= 0.05
-    prove (point.y - F64(3 * r) / 2.0).abs() <= 0.05
-    near_a_pointy_center(point.x, point.y, q, r)
+    prove identical(center.x, origin.x + x * size)
+    prove identical(center.y, origin.y + y * size)
+    far_pixels_lose_little(x, origin.x, size)
+    far_pixels_lose_little(y, origin.y, size)
+    near_a_pointy_center(point, 3 * r, 2 * q + r, r - q)
   } else {
+    (x, y) = (F64(3 * q) / 2.0, F64(q + 2 * r) * sqrt_3 / 2.0)
     prove (3 * q + 2 * (3 * r)) / 3 == q + 2 * r
-    prove identical(center.y, layout.origin.y + F64(q + 2 * r) * sqrt_3 / 2.0 * layout.size)
-    prove identical(center.x, layout.origin.x + F64(3 * q) / 2.0 * layout.size)
-    prove (point.y - F64(q + 2 * r) * sqrt_3 / 2.0).abs() <= 0.05
-    prove (point.x - F64(3 * q) / 2.0).abs() <= 0.05
-    near_a_flat_center(point.x, point.y, q, r)
+    prove identical(center.x, origin.x + x * size)
+    prove identical(center.y, origin.y + y * size)
+    far_pixels_lose_little(x, origin.x, size)
+    far_pixels_lose_little(y, origin.y, size)
+    near_a_flat_center(point, 3 * q, 2 * q + r, q + 2 * r, r - q)
   }
 }
 
-proof fn a_center_has_a_nudge(layout: Layout, cell: Cell) {
-  require layout.is_within(layout.origin, 1e13), is_in_reach(cell.q), is_in_reach(cell.r)
+// On one axis, a trip from cell sizes to pixels and back changes a number by a small part of a
+// cell, if the pixels are within the limit.
+proof fn far_pixels_lose_little(away: F64, origin: F64, size: F64) {
+  require 1e-30 <= size <= 1e30, origin.abs() <= 1e14 * size, away.abs() <= 1e19
+  require (origin + away * size).abs() <= 1e14 * size
 
-  claim min_nudge <= layout.nudge(layout.center(cell)) <= max_nudge
+  spec back = (origin + away * size - origin) / size
 
-  prove layout.center(cell).x.abs() <= 1e45 and layout.center(cell).y.abs() <= 1e45
+  claim is_close(back, away)
 
-  the_nudge_is_a_number(layout, layout.center(cell))
+  prove away.abs() <= 2.01e14
+  prove back.abs() <= 2.01e14
+
+  // Once it knows a sum's sign, the prover sizes its rounding by the result and not the operands.
+  pixels = origin + away * size
+  prove (back - away).abs() <= 0.08 by {
+    cases pixels >= 0.0
+    cases pixels - origin >= 0.0
+    cases origin >= 0.0
+  }
 }
 
 proof fn a_center_can_be_placed(layout: Layout, cell: Cell) {
@@ -178,23 +223,42 @@ proof fn pixels_stay_near(away: F64, origin: F64, size: F64) {
 }
 
 proof fn the_nudge_is_a_number(layout: Layout, position: Point) {
-  require layout.is_within(layout.origin, 1e13), position.x.abs() <= 1e45, position.y.abs() <= 1e45
+  require layout.is_within(layout.origin, 1e14), layout.is_within(position, 1e14)
 
   claim min_nudge <= layout.nudge(position) <= max_nudge
+
+  prove position.x.abs() <= 1e45 and position.y.abs() <= 1e45
+  prove layout.origin.x.abs() <= 1e45 and layout.origin.y.abs() <= 1e45
 }
 
-proof fn near_a_pointy_center(x: F64, y: F64, q: Int, r: Int) {
-  require is_in_reach(q), is_in_reach(r), x.abs() <= 3e13, y.abs() <= 3e13
-  require (x - F64(2 * q + r) * sqrt_3 / 2.0).abs() <= 0.05, (y - F64(3 * r) / 2.0).abs() <= 0.05
-
-  claim is_near_whole(2.0 * x / sqrt_3, 2 * q + r), is_near_whole(y - x / sqrt_3, r - q)
+// Whether a point's x or y, in cell sizes, is close to a center's, and within twice the limit.
+spec fn is_close(coordinate: F64, center: F64) -> Bool {
+  coordinate.abs() <= 2.01e14 and center.abs() <= 2.01e14 and (coordinate - center).abs() <= 0.08
 }
 
-proof fn near_a_flat_center(x: F64, y: F64, q: Int, r: Int) {
-  require is_in_reach(q), is_in_reach(r), x.abs() <= 3e13, y.abs() <= 3e13
-  require (y - F64(q + 2 * r) * sqrt_3 / 2.0).abs() <= 0.05, (x - F64(3 * q) / 2.0).abs() <= 0.05
+proof fn near_a_pointy_center(point: Point, halves: Int, whole_0: Int, whole_2: Int) {
+  require 2 * whole_2 == halves - whole_0
+  require is_close(point.x, F64(whole_0) * sqrt_3 / 2.0), is_close(point.y, F64(halves) / 2.0)
 
-  claim is_near_whole(y / sqrt_3 + x, 2 * q + r), is_near_whole(y / sqrt_3 - x, r - q)
+  claim is_near_whole(2.0 * point.x / sqrt_3, whole_0)
+  claim is_near_whole(point.y - point.x / sqrt_3, whole_2)
+
+  prove -233_000_000_000_000 <= whole_0 <= 233_000_000_000_000
+  prove -403_000_000_000_000 <= halves <= 403_000_000_000_000
+  prove (point.y - point.x / sqrt_3 - F64(whole_2)).abs() <= 1.0
+}
+
+proof fn near_a_flat_center(point: Point, halves: Int, whole_0: Int, whole_1: Int, whole_2: Int) {
+  require 2 * whole_0 == whole_1 + halves, 2 * whole_2 == whole_1 - halves
+  require is_close(point.x, F64(halves) / 2.0), is_close(point.y, F64(whole_1) * sqrt_3 / 2.0)
+
+  claim is_near_whole(point.y / sqrt_3 + point.x, whole_0)
+  claim is_near_whole(point.y / sqrt_3 - point.x, whole_2)
+
+  prove -233_000_000_000_000 <= whole_1 <= 233_000_000_000_000
+  prove -403_000_000_000_000 <= halves <= 403_000_000_000_000
+  prove (point.y / sqrt_3 + point.x - F64(whole_0)).abs() <= 1.0
+  prove (point.y / sqrt_3 - point.x - F64(whole_2)).abs() <= 1.0
 }
 
 proof fn a_center_has_one_near_owner(
@@ -219,6 +283,9 @@ proof fn near_wholes(measure: F64, a: Int, b: Int) {
   claim -1 <= a - b <= 1
   claim if a - b == 1 { measure - F64(b) >= 0.65 }
   claim if a - b == -1 { measure - F64(b) <= -0.65 }
+
+  if a - b == 1 { the_next_whole_is_one_on(measure, b, a) }
+  if a - b == -1 { the_next_whole_is_one_on(measure, a, b) }
 }
 
 proof fn near_positions_have_small_measures(layout: Layout, position: Point) {
