@@ -85,13 +85,14 @@ These hold for positions. The prover can't follow very large floats, so some sto
 - A size that isn't at least 10^-300, or an origin that isn't finite and within 10^14 cell sizes of zero, is refused. Any other layout is accepted if its size is at most 10^40, and its origin's x and y are within ±10^55.
 - `cell_at` fails for a position whose x or y is more than 10^14 cell sizes from zero.
 - For sizes from 10^-30 to 10^30, with any origin that's accepted, a cell's center leads back to it if it's within that limit, and fails otherwise. It's always within the limit if q and r are within ±10^13 and the origin is within 10^13 cell sizes of (0, 0).
-- For those sizes, `cell_at` succeeds while the position and the origin are within 10^8 cell sizes of (0, 0). The position is then in the hexagon around that cell's center, or at most three millionths of the size beyond its sides.
+- For those sizes, `cell_at` succeeds for every position within the limit. The position is in the hexagon around that cell's center, or at most three quarters of the size beyond its sides. That's three millionths while the position and the origin are within 10^8 cell sizes of (0, 0).
 - For those sizes, a corner's position goes to the cell that wins the tie there, while q and r are within ±10^7 and the origin is within 10^7 cell sizes of (0, 0).
 - In exact arithmetic, the last step of `cell_at` picks the nearest center, and settles every tie by the one rule.
 
 ## What's only tested
 - That ties go the same way in floating point along a side, and at corners further out, and that only a position within the stated margin of a border counts as on it.
-- Positions at other sizes, or further out, up to the limit.
+- That a position is at most 0.3 of the size outside its cell, where the proof only gives three quarters.
+- Positions and centers at other sizes, from 10^-300 to the largest.
 - That a layout is refused as too large just when one of its corners would have no finite position.
 - Where things are on the screen: the positions of centers and corners, that directions are numbered clockwise, and that each stagger pushes the rows or columns that it names.
 - That `outer` by itself goes clockwise and each hole counterclockwise, and that the order of the cells and any repeats make no difference. Outlines are compared with a model that treats them as polygons.

@@ -101,10 +101,10 @@ pub spec fn Layout.is_within(self, point: Point, sizes: F64) -> Bool {
 }
 
 // Whether the point is in a regular hexagon of size 1 around (0, 0), with a point at its top, or at
-// most three millionths beyond its sides.
-pub spec fn is_in_hexagon(x: F64, y: F64) -> Bool {
+// most `margin` beyond its sides.
+pub spec fn is_in_hexagon(x: F64, y: F64, margin: F64) -> Bool {
   cos_30 = 0.8660254037844386
-  reach = cos_30 + 3e-6
+  reach = cos_30 + margin
   x.abs() <= reach
     and (cos_30 * y + 0.5 * x).abs() <= reach
     and (cos_30 * y - 0.5 * x).abs() <= reach
@@ -117,8 +117,8 @@ pub proof fn a_position_is_in_its_cell(layout: Layout, position: Point) {
   claim if layout.cell_at(position) returns cell {
     away = (position - layout.center(cell)) / layout.size
     match layout.orientation {
-      :pointy => is_in_hexagon(away.x, away.y)
-      :flat => is_in_hexagon(away.y, away.x)
+      :pointy => is_in_hexagon(away.x, away.y, 3e-6)
+      :flat => is_in_hexagon(away.y, away.x, 3e-6)
     }
   }
 
@@ -127,6 +127,28 @@ pub proof fn a_position_is_in_its_cell(layout: Layout, position: Point) {
   near_positions_have_small_measures(layout, position)
   measures_find_a_near_owner(toward_0, toward_2, nudge)
   a_near_owner_has_the_position(layout, position, cell_with_measures(toward_0, toward_2, nudge))
+}
+
+// The true worst case is under 0.3, which is left to the tests. The prover allows for more rounding
+// than there is.
+pub proof fn a_far_position_is_near_its_cell(layout: Layout, position: Point) {
+  require layout.is_within(layout.origin, 1e14), layout.is_within(position, 1e14)
+
+  claim layout.cell_at(position) succeeds
+  claim if layout.cell_at(position) returns cell {
+    away = (position - layout.center(cell)) / layout.size
+    match layout.orientation {
+      :pointy => is_in_hexagon(away.x, away.y, 0.75)
+      :flat => is_in_hexagon(away.y, away.x, 0.75)
+    }
+  }
+
+  (toward_0, toward_2) = layout.measures(position)
+  nudge = layout.nudge(position)
+  far_measures_are_bounded(layout, position)
+  the_nudge_is_a_number(layout, position)
+  measures_find_a_near_owner(toward_0, toward_2, nudge)
+  a_near_owner_is_close(layout, position, nudge, cell_with_measures(toward_0, toward_2, nudge))
 }
 
 pub proof fn a_center_leads_back_or_fails(layout: Layout, cell: Cell) {

@@ -11,5 +11,5 @@ must terminate
 
 part cells, symmetry, staggered, ranges, rings, corners, layout, borders, lines
 part tracing, groups, outlines
-part proofs/borders, proofs/ties, proofs/lines
+part proofs/borders, proofs/limits, proofs/ties, proofs/lines
 part proofs/tracing, proofs/groups, proofs/outlines, proofs/windings

@@ -308,9 +308,9 @@ proof fn a_near_owner_has_the_position(layout: Layout, position: Point, cell: Ce
   spec away = (position - layout.center(cell)) / layout.size
 
   claim if layout.orientation == :pointy {
-    is_in_hexagon(away.x, away.y)
+    is_in_hexagon(away.x, away.y, 3e-6)
   } else {
-    is_in_hexagon(away.y, away.x)
+    is_in_hexagon(away.y, away.x, 3e-6)
   }
 
   (q, r) = (cell.q, cell.r)
@@ -404,5 +404,5 @@ proof fn still_in_the_hexagon(x: F64, y: F64, near_x: F64, near_y: F64) {
   require is_well_in_hexagon(x, y), near_x.abs() <= 3.0, near_y.abs() <= 3.0
   require (near_x - x).abs() <= 4e-7, (near_y - y).abs() <= 4e-7
 
-  claim is_in_hexagon(near_x, near_y)
+  claim is_in_hexagon(near_x, near_y, 3e-6)
 }
