@@ -104,7 +104,6 @@ proof fn the_next_whole_is_one_on(measure: F64, low: Int, high: Int) {
   claim (measure - F64(low) - (measure - F64(high)) - 1.0).abs() <= 1e-9
 
   wholes_are_exact(low)
-  prove identical(F64(high), F64(low + 1))
   gaps_differ_by_one(measure, F64(low), F64(high))
 }
 
@@ -162,7 +161,6 @@ proof fn a_center_has_nearly_whole_measures(layout: Layout, cell: Cell) {
   point = (center - origin) / size
   if layout.orientation == :pointy {
     (x, y) = (F64(2 * q + r) * sqrt_3 / 2.0, F64(3 * r) / 2.0)
-    prove (2 * (3 * q) + 3 * r) / 3 == 2 * q + r
     prove identical(center.x, origin.x + x * size)
     prove identical(center.y, origin.y + y * size)
     far_pixels_lose_little(x, origin.x, size)
@@ -170,7 +168,6 @@ proof fn a_center_has_nearly_whole_measures(layout: Layout, cell: Cell) {
     near_a_pointy_center(point, 3 * r, 2 * q + r, r - q)
   } else {
     (x, y) = (F64(3 * q) / 2.0, F64(q + 2 * r) * sqrt_3 / 2.0)
-    prove (3 * q + 2 * (3 * r)) / 3 == q + 2 * r
     prove identical(center.x, origin.x + x * size)
     prove identical(center.y, origin.y + y * size)
     far_pixels_lose_little(x, origin.x, size)
@@ -245,7 +242,6 @@ proof fn near_a_pointy_center(point: Point, halves: Int, whole_0: Int, whole_2: 
 
   prove -233_000_000_000_000 <= whole_0 <= 233_000_000_000_000
   prove -403_000_000_000_000 <= halves <= 403_000_000_000_000
-  prove (point.y - point.x / sqrt_3 - F64(whole_2)).abs() <= 1.0
 }
 
 proof fn near_a_flat_center(point: Point, halves: Int, whole_0: Int, whole_1: Int, whole_2: Int) {

@@ -52,6 +52,8 @@ proof fn a_near_owner_is_close(layout: Layout, position: Point, nudge: F64, cell
     by_a_flat_cell(point, 3 * q, 2 * q + r, q + 2 * r, r - q)
     far_scaling_commutes(position.x, origin.x, size, x)
     far_scaling_commutes(position.y, origin.y, size, y)
+
+    // A flat hexagon is a pointy one with x and y swapped.
     still_by_the_hexagon(point.y - y, point.x - x, away.y, away.x)
   }
 }

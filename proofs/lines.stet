@@ -26,6 +26,8 @@ proof fn rounding_finds_the_owner(q: Int, r: Int, start: Cell, end: Cell, i: Int
   // One of these three changes at every step, so it wasn't rounded at all.
   a_near_value_keeps_pace(q, start.q, end.q, i, steps)
   a_near_value_keeps_pace(r, start.r, end.r, i, steps)
+
+  // The third is s, with its sign changed.
   a_near_value_keeps_pace(q + r, start.q + start.r, end.q + end.r, i, steps)
 }
 
