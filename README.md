@@ -64,7 +64,7 @@ A position on a border belongs to the cell whose center is lowest on the screen,
 - The grid ends 10^18 steps from cell (0, 0). A call that needs a cell beyond that fails with `OffGrid`. Calls that take only cells reach the whole grid, and `center`, `position` and `hexagon` answer for every cell.
 - Positions are F64s, which get coarser away from the point (0, 0). So `cell_at` fails with `OffGrid` if a position isn't finite, or if its x or y is more than 10^14 cell sizes from zero.
 - A layout is refused with `:size_too_small` if its size is below 10^-300, and with `:origin_too_far` if its origin's x or y is more than 10^14 cell sizes from zero. A value that's exactly at a limit is accepted.
-- Within these limits, a position gets its nearest cell, apart from the margin for ties. **At worst, it's 0.3 of the cell size outside the cell that it's given.** A cell's center leads back to that cell, or fails if it's beyond the limit.
+- Within these limits, a position gets its nearest cell, apart from the margin for ties. **At worst, it's 0.3 of the cell size outside the cell that it's given.** A cell's center leads back to that cell, unless the center is beyond the limit, where the call fails.
 - Lists are built whole, and one that doesn't fit in memory ends the program. So check a distance or a radius that comes from outside before you list its cells. A million cells take about 10 ms to list. Outlining them takes about half a second if they're solid, and about four seconds and 700 MB if none touch.
 
 ## What's proved
@@ -90,7 +90,7 @@ These hold for positions. The prover can't follow very large floats, so some sto
 - In exact arithmetic, the last step of `cell_at` picks the nearest center, and settles every tie by the one rule.
 
 ## What's only tested
-- That ties go the same way in floating point along a side, and at corners further out, and that only a position within the stated margin of a border counts as on it.
+- That ties go the same way in floating point along a side, and at corners out to the limit, and that only a position within the stated margin of a border counts as on it.
 - That a position is at most 0.3 of the size outside its cell, where the proof only gives three quarters.
 - Positions and centers at other sizes, from 10^-300 to the largest.
 - That a layout is refused as too large just when one of its corners would have no finite position.

@@ -17,8 +17,8 @@ fn distant_cell(layout: Layout, x: Distant, y: Distant) -> Cell {
   layout.cell_at(Point { x: F64(x), y: F64(y) } * layout.size)
 }
 
-// A layout and a cell, anywhere that a center leads back to its cell. The halvings make thousands
-// and millions as likely as trillions.
+// A layout and a cell, each up to 10^13 out, so that all of the cell is within the limit. The
+// halvings make thousands and millions as likely as trillions.
 data Place { setup: Setup, origin: (Remote, Remote), q: Remote, r: Remote, halvings: Halvings }
 
 fn Place.layout(self) -> Layout {
