@@ -1,7 +1,9 @@
 # Notes
 
 ## Open questions
-None.
+Two of the ticket's rules for ties clash with what it says must hold. On those inputs, I kept what must hold. Is that what the owner wants?
+- **A center on an edge that's almost upright, but not quite, may count as on either side of it.** Two such edges can both pass through a center, up to rounding, with a sliver between them. The rule for ties would then give the center to the pieces on both sides, against rule 10. README.md says how steep the edge has to be.
+- **An edge in direction 1 that only touches a cell's corner reaches that cell, whichever cell owns the corner.** In a flat layout, that's an upright edge at a cell's left or right tip. `cell_at` gives many such cells for a few positions on the edge, a millionth of the size from the tip, so rule 9 needs them. They're all listed, so that rounding doesn't choose among them.
 
 ## Rules that must always hold
 1. In any layout that's accepted, a position gets its nearest cell, or the call fails. It fails only if the position isn't finite, or its x or y is more than 10^14 cell sizes from zero. The only exception is README.md's margin for ties, within which a position may count as on a border. A tie on a border is settled the same way everywhere.
@@ -12,6 +14,11 @@ None.
 6. The outlines of a set of cells enclose those cells and no others. Each border is closed, and each hole belongs to the group around it.
 7. No coordinate ever wraps around or is clamped: an answer is right, or the call fails. For a position, the right answer is its nearest cell, with the margin for ties as the only exception.
 8. In any layout that's accepted, a cell's center leads back to that cell, or the call fails. It never leads to another.
+9. The cell that `cell_at` gives for any position in a shape, or on an edge, is among the shape's reached cells.
+10. When a shape is cut into pieces that meet corner to corner, each of its centered cells is centered in exactly one piece.
+11. A shape made from the outlines of any set of cells, within the limits, has exactly that set as its centered cells and as its whole cells.
+12. Whole cells are centered, and centered cells are reached. Each list has its cells once, in a range's order, and doesn't depend on the order of the borders, or on where each starts or which way it runs.
+13. A shape with a position that `cell_at` refuses fails in the same way. Failing that, it's refused just when it reaches more cells than the caller allows. Time and memory never go by the empty space between its borders.
 
 ## Other rules
 - A layout is refused if its size isn't above zero, if its origin isn't finite, or if the two are so large that a far cell would have a corner with no finite position. Failing those, it's refused if its size is below 10^-300, and then if its origin's x or y is more than 10^14 cell sizes from zero. Every other layout is accepted.
@@ -24,3 +31,5 @@ None.
 - A line has the same cells from either end.
 - Outlines don't depend on the order of the cells, or on repeats. Each border starts at its first corner in order of r and then q, and doesn't repeat it at the end. Outlines and holes are in the order of those corners.
 - An island in a hole has an outline of its own.
+- A border with one position is an edge of no length. It reaches that position's cell, and cuts the cell if it's inside it.
+- If the caller allows a negative number of cells, every shape reaches too many.
