@@ -4,6 +4,7 @@
 
 pub module
 
+import big { Integer }
 import vectors { Vec2 }
 
 must not panic
@@ -11,5 +12,6 @@ must terminate
 
 part cells, symmetry, staggered, ranges, rings, corners, layout, borders, lines
 part tracing, groups, outlines
+part shapes
 part proofs/borders, proofs/limits, proofs/ties, proofs/lines
 part proofs/tracing, proofs/groups, proofs/outlines, proofs/windings
