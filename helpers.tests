@@ -1,0 +1,111 @@
+// Layouts and positions to test with, and a model of how far a position is from a cell.
+import random { Rng }
+import ./hexgrid { Cell, Layout, Orientation, Point, grid_radius }
+
+pub type Exponent = Int where -300 <= it <= 289
+pub type Distant = Int where -100_000_000 <= it <= 100_000_000
+pub type Remote = Int where -10_000_000_000_000 <= it <= 10_000_000_000_000
+pub type Halvings = Int where 0 <= it <= 40
+
+// A layout whose origin is up to 10^8 cell sizes from (0, 0) on each axis.
+pub data Setup { orientation: Orientation, digits: u16, power: Exponent, x: Distant, y: Distant }
+
+pub fn Setup.layout(self) -> Layout {
+  size = (1.0 + F64(@digits) / 7777.0) * F64.from_decimal(1, @power)
+  Layout(@orientation, size, Point { x: F64(@x), y: F64(@y) } * size)
+}
+
+pub fn distant_cell(layout: Layout, x: Distant, y: Distant) -> Cell {
+  layout.cell_at(Point { x: F64(x), y: F64(y) } * layout.size)
+}
+
+// A layout and a cell, each up to 10^13 out, so that all of the cell is within the limit. The
+// halvings make thousands and millions as likely as trillions.
+pub data Place { setup: Setup, origin: (Remote, Remote), q: Remote, r: Remote, halvings: Halvings }
+
+pub fn Place.layout(self) -> Layout {
+  size = @setup.layout().size
+  origin = Point { x: F64(@origin.0 >> @halvings), y: F64(@origin.1 >> @halvings) }
+  Layout(@setup.orientation, size, origin * size)
+}
+
+// The second choice stays near the point (0, 0), however far out the origin is.
+pub fn Place.cell(self) -> Cell {
+  each(Cell(@q >> @halvings, @r >> @halvings), distant_cell(@layout(), @setup.x, @setup.y))
+}
+
+// A number of cell sizes. Rounding is worst close to the limit, so half of these are near it.
+fn any_distance(edit rng: Rng) -> F64 {
+  sign = if rng.chance(0.5) { 1.0 } else { -1.0 }
+  match rng.below(6) {
+    0 => 0.0
+    1 | 2 => sign * rng.float().ldexp(rng.below(70))
+    3 => sign * 1e14
+    else => sign * (0.7 + 0.35 * rng.float()) * 1e14
+  }
+}
+
+pub fn any_point(edit rng: Rng, size: F64) -> Point {
+  Point { x: any_distance(edit rng), y: any_distance(edit rng) } * size
+}
+
+// Half of these are about as far from the origin as a position within the limit can be.
+pub fn any_cell(edit rng: Rng) -> Cell {
+  reach = if rng.chance(0.5) { 200_000_000_000_000 } else { (grid_radius / 2) >> rng.below(60) }
+  Cell(rng.between(-reach, reach), rng.between(-reach, reach))
+}
+
+// Tries a thousand layouts with sizes and origins of every magnitude, and returns those that are
+// accepted.
+pub fn accepted_layouts(edit rng: Rng) -> List<Layout> {
+  var layouts = List<Layout>()
+  for _ in 0..1000 {
+    orientation: Orientation = if rng.chance(0.5) { :pointy } else { :flat }
+    size = (1.0 + rng.float()).ldexp(rng.below(2098) - 1074)
+    layout = Layout(orientation, size, any_point(edit rng, size)) catch _ { continue }
+    layouts.push(layout)
+  }
+
+  expect layouts.size > 100
+  layouts
+}
+
+// A model of how many sizes a position is outside a cell's true hexagon. It's good to about 1e-15
+// anywhere within the limits, since the large numbers cancel before anything is rounded.
+pub fn distance_outside(layout: Layout, position: Point, cell: Cell) -> F64 {
+  (cos_30, cos_30_rest) = (0.8660254037844386, 5.0175421109034514e-17)
+  (x, x_rest) = sizes_between(layout.origin.x, position.x, layout.size)
+  (y, y_rest) = sizes_between(layout.origin.y, position.y, layout.size)
+
+  // A flat hexagon is a pointy one with x and y swapped.
+  (whole, rest, halves, rows) = match layout.orientation {
+    :pointy => (Point { x, y }, Point { x: x_rest, y: y_rest }, 2 * cell.q + cell.r, cell.r)
+    :flat => (Point { x: y, y: x }, Point { x: y_rest, y: x_rest }, cell.q + 2 * cell.r, cell.q)
+  }
+
+  across = F64(-halves).mul_add(cos_30, whole.x) - F64(halves) * cos_30_rest
+  away = (Point { x: across, y: F64(-rows).mul_add(1.5, whole.y) } + rest).abs()
+
+  // By symmetry, only two of the sides matter.
+  (upright, slanted) = (Point { x: 1.0, y: 0.0 }, Point { x: 0.5, y: cos_30 })
+  outward = if away.dot(upright) > away.dot(slanted) { upright } else { slanted }
+  if away.dot(outward) <= cos_30 { return 0.0 }
+  (away.dot(outward) - cos_30).hypot(max(away.cross(outward).abs() - 0.5, 0.0))
+}
+
+// Returns a whole number of sizes, and the small part that's left over.
+fn sizes_between(from: F64, to: F64, size: F64) -> (F64, F64) {
+  (from_whole, to_whole) = ((from / size).round(), (to / size).round())
+  rest = (-to_whole).mul_add(size, to) - (-from_whole).mul_add(size, from)
+  (to_whole - from_whole, rest / size)
+}
+
+// README.md's margin for ties, in cell sizes.
+pub fn tie_margin(layout: Layout, position: Point) -> F64 {
+  furthest = position.abs().max(layout.origin.abs()) / layout.size
+  (1e-14 * max(furthest.x, furthest.y)).clamp(1.1e-6, 0.3)
+}
+
+pub fn is_within_limit(layout: Layout, position: Point) -> Bool {
+  [position.x, position.y].all(value => value.abs() <= 1e14 * layout.size)
+}
