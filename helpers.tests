@@ -70,10 +70,29 @@ pub fn accepted_layouts(edit rng: Rng) -> List<Layout> {
   layouts
 }
 
-// A model of how many sizes a position is outside a cell's true hexagon. It's good to about 1e-15
-// anywhere within the limits, since the large numbers cancel before anything is rounded.
-pub fn distance_outside(layout: Layout, position: Point, cell: Cell) -> F64 {
-  (cos_30, cos_30_rest) = (0.8660254037844386, 5.0175421109034514e-17)
+pub fn point(x: F64, y: F64) -> Point { Point { x, y } }
+
+pub fn cells_of(pairs: [(Int, Int)]) -> List<Cell> { pairs.map(((q, r)) => Cell(q, r)) }
+
+// A position that's up to `sizes` cell sizes from `middle` on each axis.
+pub fn point_near(edit rng: Rng, layout: Layout, middle: Point, sizes: F64) -> Point {
+  middle + point(2.0 * rng.float() - 1.0, 2.0 * rng.float() - 1.0) * sizes * layout.size
+}
+
+// A position with room around it, within the limit, for a shape that's 100 cell sizes across.
+pub fn any_middle(edit rng: Rng, layout: Layout) -> Point {
+  room = (1e14 - 100.0) * layout.size
+  far = if rng.chance(0.25) { layout.origin } else { any_point(edit rng, layout.size) }
+  far.map(value => value.clamp(-room, room))
+}
+
+const cos_30 = 0.8660254037844386
+
+// A model of where a position is from a cell's true center, in sizes and with a point at the top.
+// It's good to about 1e-15 anywhere within the limits, since the large numbers cancel before
+// anything is rounded.
+fn from_center(layout: Layout, position: Point, cell: Cell) -> Point {
+  cos_30_rest = 5.0175421109034514e-17
   (x, x_rest) = sizes_between(layout.origin.x, position.x, layout.size)
   (y, y_rest) = sizes_between(layout.origin.y, position.y, layout.size)
 
@@ -84,7 +103,29 @@ pub fn distance_outside(layout: Layout, position: Point, cell: Cell) -> F64 {
   }
 
   across = F64(-halves).mul_add(cos_30, whole.x) - F64(halves) * cos_30_rest
-  away = (Point { x: across, y: F64(-rows).mul_add(1.5, whole.y) } + rest).abs()
+  Point { x: across, y: F64(-rows).mul_add(1.5, whole.y) } + rest
+}
+
+// A model of whether any of an edge is left once it's clipped to a cell's true hexagon, with the
+// sides moved outward by `margin`.
+pub fn meets(layout: Layout, a: Point, b: Point, cell: Cell, margin: F64) -> Bool {
+  (from, to) = (from_center(layout, a, cell), from_center(layout, b, cell))
+  var first = 0.0, last = 1.0
+  for way in [point(1.0, 0.0), point(0.5, cos_30), point(-0.5, cos_30)] {
+    for outward in [way, -way] {
+      (start, end) = (from.dot(outward) - cos_30 - margin, to.dot(outward) - cos_30 - margin)
+      if start > 0.0 and end > 0.0 { return false }
+      if start > 0.0 { first = max(first, start / (start - end)) }
+      if end > 0.0 { last = min(last, start / (start - end)) }
+    }
+  }
+
+  first <= last
+}
+
+// A model of how many sizes a position is outside a cell's true hexagon.
+pub fn distance_outside(layout: Layout, position: Point, cell: Cell) -> F64 {
+  away = from_center(layout, position, cell).abs()
 
   // By symmetry, only two of the sides matter.
   (upright, slanted) = (Point { x: 1.0, y: 0.0 }, Point { x: 0.5, y: cos_30 })

@@ -1,6 +1,5 @@
 import random
-
-fn point(x: F64, y: F64) -> Point { Point { x, y } }
+import ./helpers { point }
 
 test "a border is closed back to its first position, however few it has" {
   (a, b, c) = (point(0.0, 0.0), point(0.0, 2.0), point(3.0, 1.0))
