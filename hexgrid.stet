@@ -12,6 +12,6 @@ must terminate
 
 part cells, symmetry, staggered, ranges, rings, corners, layout, borders, lines
 part tracing, groups, outlines
-part shapes, edges, centers
+part shapes, edges, centers, covers
 part proofs/borders, proofs/limits, proofs/ties, proofs/lines
 part proofs/tracing, proofs/groups, proofs/outlines, proofs/windings

@@ -1,0 +1,61 @@
+// The cells that a shape covers.
+part of hexgrid
+
+// Each list has its cells once, in order of r and then q.
+pub data Cover {
+  // The cells that some position in the shape, or on an edge, belongs to.
+  reached: List<Cell>,
+  // The cells whose center is in the shape. A center that's on an edge counts as if it had moved a
+  // hair down the screen, and then far less to the right.
+  centered: List<Cell>,
+  // The centered cells that no edge cuts into. Running along a side or touching a corner isn't a
+  // cut.
+  whole: List<Cell>,
+}
+
+// The failure for a shape that reaches more cells than its caller allows.
+pub data TooManyCells { max_cells: Int }
+
+TooManyCells is Shown {
+  fn text(self) -> Text { "the shape reaches more cells than the {@max_cells} allowed" }
+}
+
+// Lists the cells that the shape covers. It fails with OffGrid if `cell_at` would for any of the
+// shape's positions, and otherwise with TooManyCells if the shape reaches more than `max_cells`.
+pub fn Layout.cover(self, shape: Shape, max_cells: Int) -> Cover fails OffGrid | TooManyCells {
+  if not shape.borders.all(border => border.all(position => @can_place(position))) {
+    fail OffGrid {}
+  }
+
+  edges = shape.edges()
+  on_edges = @cells_on_edges(edges, max_cells)
+  runs = @centered_runs(edges)
+  if runs.sum(run => i128(run.bottom - run.top)) > max_cells { fail TooManyCells { max_cells } }
+
+  // A cell that no edge reaches is all in the shape or all out of it, and its center says which.
+  inside = @cells_in(runs)
+  reached = on_edges.union(inside).into_list().sorted_by(cell => (cell.r, cell.q))
+  if reached.size > max_cells { fail TooManyCells { max_cells } }
+
+  var cut = Set<Cell>()
+  for edge in edges { cut.extend(@cells_cut_by(edge)) }
+
+  centered = reached.filter(cell => inside.has(cell))
+  Cover { reached, centered, whole: centered.filter(cell => not cut.has(cell)) }
+}
+
+fn Layout.cells_on_edges(self, edges: [Edge], max_cells: Int) -> Set<Cell>
+    fails OffGrid | TooManyCells {
+  // An edge reaches a chain of cells from one end to the other, so a long one needn't be followed.
+  if edges.any(edge => @cell_at(edge.left).distance(@cell_at(edge.right)) >= max_cells) {
+    fail TooManyCells { max_cells }
+  }
+
+  var cells = Set<Cell>()
+  for edge in edges {
+    cells.extend(@cells_reached_by(edge))
+    if cells.size > max_cells { fail TooManyCells { max_cells } }
+  }
+
+  cells
+}
