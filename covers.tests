@@ -1,4 +1,8 @@
-import ./helpers { cells_of, point }
+import random { Rng }
+import ./helpers {
+  accepted_layouts, any_middle, cells_of, ends_of, is_in_shape, meets, point, point_near,
+  tie_margin,
+}
 
 fn pointy() -> Layout { Layout(:pointy, 10.0) }
 
@@ -134,4 +138,147 @@ test "the space between borders costs nothing" {
   cells = cells_of([(0, 0), (-500000000000, 1000000000000)])
   expect pointy().cover(Shape { borders: near.borders + far.borders }, 2)
     == Cover { reached: cells, centered: cells, whole: [] }
+}
+
+// Up to three borders within 6 cell sizes of `middle`. Centers, corners and edges that are level or
+// upright are common, since they make ties.
+fn any_shape(edit rng: Rng, layout: Layout, middle: Point) -> Shape {
+  var borders = List<List<Point>>()
+  for _ in 0..rng.between(1, 3) {
+    var border = List<Point>()
+    for _ in 0..rng.below(7) {
+      free = point_near(edit rng, layout, middle, 4.0)
+      last = border.last() else free
+      border.push(match rng.below(6) {
+        0 => layout.center(layout.cell_at(free))
+        1 => layout.hexagon(layout.cell_at(free))[rng.below(6)]
+        2 => point(last.x, free.y)
+        3 => point(free.x, last.y)
+        else => free
+      })
+    }
+
+    borders.push(border)
+  }
+
+  Shape { borders }
+}
+
+// How many sizes a position is from an edge.
+fn distance_to_edge(layout: Layout, position: Point, a: Point, b: Point) -> F64 {
+  (from, way) = ((a - position) / layout.size, (b - a) / layout.size)
+  share = if a == b { 0.0 } else { (-from.dot(way) / way.length_squared()).clamp(0.0, 1.0) }
+  (from + way * share).length()
+}
+
+test "in any layout, the lists agree with a model that looks at every cell" (seed: u64) {
+  var rng = random.new(seed)
+  for layout in accepted_layouts(edit rng).first_items(5) {
+    middle = any_middle(edit rng, layout)
+    shape = any_shape(edit rng, layout, middle)
+    (cover, edges) = (layout.cover(shape, 1000), ends_of(shape))
+    (board, margin) = (layout.cell_at(middle).range(6).cells(), tie_margin(layout, middle))
+    for list in [cover.reached, cover.centered, cover.whole] {
+      expect list == board.filter(cell => list.has(cell))
+    }
+
+    for cell in board {
+      (center, is_centered) = (layout.center(cell), cover.centered.has(cell))
+      expect is_centered == is_in_shape(layout, shape, center)
+        or edges.any(((a, b)) => distance_to_edge(layout, center, a, b) <= margin)
+
+      if edges.any(((a, b)) => meets(layout, a, b, cell, -margin)) {
+        expect cover.reached.has(cell) and not cover.whole.has(cell)
+      } else if not edges.any(((a, b)) => meets(layout, a, b, cell, 0.0)) {
+        expect cover.whole.has(cell) == is_centered
+      }
+
+      if not edges.any(((a, b)) => meets(layout, a, b, cell, 1.25 * margin)) {
+        expect cover.reached.has(cell) == is_centered
+      }
+    }
+  }
+}
+
+test "the cell of any position in a shape, or on an edge, is reached" (seed: u64) {
+  var rng = random.new(seed)
+  for layout in accepted_layouts(edit rng).first_items(10) {
+    middle = any_middle(edit rng, layout)
+    shape = any_shape(edit rng, layout, middle)
+    reached = Set.of(layout.cover(shape, 1000).reached)
+    for (a, b) in ends_of(shape) {
+      expect reached.has(layout.cell_at(a))
+      for i in 1..60 {
+        expect reached.has(layout.cell_at(a + (b - a) * (F64(i) / 60.0)))
+      }
+    }
+
+    for _ in 0..100 {
+      position = point_near(edit rng, layout, middle, 5.0)
+      if is_in_shape(layout, shape, position) { expect reached.has(layout.cell_at(position)) }
+    }
+  }
+}
+
+test "a mesh of triangles shares out the centered cells of its border" (seed: u64) {
+  var rng = random.new(seed)
+  for layout in accepted_layouts(edit rng).first_items(5) {
+    // Each knot is a center or a corner, near enough to its place that no triangle turns over.
+    middle = any_middle(edit rng, layout)
+    knots = List.filled_by(16, i => {
+      cell = layout.cell_at(middle + point(F64(i % 4), F64(i / 4)) * 12.0 * layout.size)
+      if rng.chance(0.7) { layout.center(cell) } else { layout.hexagon(cell)[rng.below(6)] }
+    })
+
+    var shared_out = List<Cell>()
+    for i in [0, 1, 2, 4, 5, 6, 8, 9, 10] {
+      for border in [
+        [knots[i], knots[i + 1], knots[i + 5]],
+        [knots[i], knots[i + 4], knots[i + 5]],
+      ] {
+        shared_out.append(layout.cover(Shape { borders: [border] }, 1000).centered)
+      }
+    }
+
+    rim = [0, 1, 2, 3, 7, 11, 15, 14, 13, 12, 8, 4].map(i => knots[i])
+    expect shared_out.sorted_by(cell => (cell.r, cell.q))
+      == layout.cover(Shape { borders: [rim] }, 1000).centered
+  }
+}
+
+test "in any layout, the outlines of a set of cells cover just that set" (seed: u64) {
+  var rng = random.new(seed)
+  for layout in accepted_layouts(edit rng).first_items(10) {
+    density = rng.float()
+    patches = List.filled_by(2, _ => layout.cell_at(any_middle(edit rng, layout)).range(3).cells())
+    cells = Set.of(patches.flat_map(patch => patch).filter(_ => rng.chance(density))).keys()
+    cover = layout.cover(outlined(layout, cells), 1000)
+    expect cover.centered == cells.sorted_by(cell => (cell.r, cell.q))
+    expect cover.whole == cover.centered
+  }
+}
+
+test "it makes no difference how the borders are ordered, or where they start and run" (seed: u64) {
+  var rng = random.new(seed)
+  for layout in accepted_layouts(edit rng).first_items(10) {
+    shape = any_shape(edit rng, layout, any_middle(edit rng, layout))
+    var borders = shape.borders.map(border => {
+      start = rng.between(0, border.size)
+      turned = border[start..] + border[..start]
+      if rng.chance(0.5) { turned } else { turned.reversed() }
+    })
+
+    rng.shuffle(edit borders)
+    expect layout.cover(Shape { borders }, 1000) == layout.cover(shape, 1000)
+  }
+}
+
+test "a shape is accepted with just as many cells as it reaches, and no fewer" (seed: u64) {
+  var rng = random.new(seed)
+  for layout in accepted_layouts(edit rng).first_items(20) {
+    shape = any_shape(edit rng, layout, any_middle(edit rng, layout))
+    cover = layout.cover(shape, 1000)
+    expect layout.cover(shape, cover.reached.size) == cover
+    expect layout.cover(shape, cover.reached.size - 1) fails TooManyCells { .. }
+  }
 }

@@ -1,6 +1,6 @@
 // Layouts and positions to test with, and a model of how far a position is from a cell.
 import random { Rng }
-import ./hexgrid { Cell, Layout, Orientation, Point, grid_radius }
+import ./hexgrid { Cell, Layout, Orientation, Point, Shape, grid_radius }
 
 pub type Exponent = Int where -300 <= it <= 289
 pub type Distant = Int where -100_000_000 <= it <= 100_000_000
@@ -121,6 +121,23 @@ pub fn meets(layout: Layout, a: Point, b: Point, cell: Cell, margin: F64) -> Boo
   }
 
   first <= last
+}
+
+// A model of whether a position is in a shape, by a ray that goes to the left. The gaps are exact
+// far out, and good to about 1e-15 elsewhere.
+pub fn is_in_shape(layout: Layout, shape: Shape, position: Point) -> Bool {
+  crossed = ends_of(shape).count(((a, b)) => {
+    (from, to) = ((a - position) / layout.size, (b - position) / layout.size)
+    (from.y > 0.0) != (to.y > 0.0) and (from.cross(to) < 0.0) == (to.y > 0.0)
+  })
+
+  crossed % 2 == 1
+}
+
+pub fn ends_of(shape: Shape) -> List<(Point, Point)> {
+  shape.borders.flat_map(
+    border => List.filled_by(border.size, i => (border[i], border[(i + 1) % border.size]))
+  )
 }
 
 // A model of how many sizes a position is outside a cell's true hexagon.
