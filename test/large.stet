@@ -1,9 +1,11 @@
 // Runs each call that builds a list on about a million cells, and prints how long it took.
-import hexgrid { Cell, Layout, OffGrid }
+import hexgrid { Cell, Layout, OffGrid, Point, Shape, TooManyCells }
+import math { tau }
+import random
 
 data Wrong { job: Text }
 
-fn check(job: Str, is_right: fn() -> Bool fails OffGrid) {
+fn check(job: Str, is_right: fn() -> Bool fails OffGrid | TooManyCells) {
   start = Clock.monotonic()
   if not is_right() { fail Wrong { job } }
   Console.print("{job}: {Clock.monotonic() - start}")
@@ -36,6 +38,56 @@ fn main() {
     sieve = cells.filter(cell => not is_spot(cell) or center.distance(cell) == radius)
     hexgrid.outlines(sieve).map(outline => outline.holes.size) == [spots.size]
   })
+
+  check_shapes(layout, cells)
+}
+
+fn check_shapes(layout: Layout, cells: [Cell]) {
+  smooth = coastline(layout, roughness: 0.002)
+  check("coastline", () => {
+    cover = layout.cover(smooth, 2_000_000)
+    [cover.whole, cover.centered, cover.reached].all(list => 990_000 < list.size < 1_010_000)
+  })
+
+  // Each edge crosses about a hundred cells, which many of the others cross too.
+  jagged = coastline(layout, roughness: 0.5)
+  check(
+    "jagged coastline",
+    () => 990_000 < layout.cover(jagged, 2_000_000).centered.size < 1_050_000,
+  )
+
+  check("refusal", () => {
+    _ = layout.cover(smooth, 900_000) catch TooManyCells(_) { return true }
+    false
+  })
+
+  check("cover of an outline", () => {
+    border = hexgrid.outlines(cells)[0].outer.map(corner => layout.position(corner))
+    cover = layout.cover(Shape { borders: [border] }, 2_000_000)
+    cover.centered == cells and cover.whole == cells
+  })
+
+  check("a million edges, far apart", () => {
+    specks = cells[..250_000].map(cell => Cell(cell.q * 1_000_000_000, cell.r * 1_000_000_000))
+    half = Point { x: 0.1, y: 0.1 }
+    borders = specks.flat_map(cell => {
+      Shape.rectangle(layout.center(cell) - half, layout.center(cell) + half).borders
+    })
+
+    layout.cover(Shape { borders }, specks.size).centered == specks
+  })
+}
+
+// A border of 100,000 edges around about a million cells.
+fn coastline(layout: Layout, roughness: F64) -> Shape {
+  var rng = random.new(1)
+  border = List.filled_by(100_000, i => {
+    angle = tau * F64(i) / 100_000.0
+    radius = 909.0 * layout.size * (1.0 + roughness * (rng.float() - 0.5))
+    Point { x: angle.cos(), y: angle.sin() } * radius
+  })
+
+  Shape { borders: [border] }
 }
 
 fn is_spot(cell: Cell) -> Bool { (cell.q - cell.r) % 3 == 0 }
