@@ -23,6 +23,28 @@ TooManyCells is Shown {
 // Lists the cells that the shape covers. It fails with OffGrid if `cell_at` would for any of the
 // shape's positions, and otherwise with TooManyCells if the shape reaches more than `max_cells`.
 pub fn Layout.cover(self, shape: Shape, max_cells: Int) -> Cover fails OffGrid | TooManyCells {
+  spec is_within_limit = every border in shape.borders {
+    every position in border {
+      position.x.abs() <= 1e14 * @size and position.y.abs() <= 1e14 * @size
+    }
+  }
+
+  claim if not is_within_limit { fails OffGrid }
+  claim if succeeds { result.reached.size <= max_cells }
+  claim if succeeds {
+    every cell in result.whole { result.centered.has(cell) }
+  }
+
+  claim if succeeds {
+    every cell in result.centered { result.reached.has(cell) }
+  }
+
+  claim if succeeds {
+    is_in_range_order(result.reached)
+      and is_in_range_order(result.centered)
+      and is_in_range_order(result.whole)
+  }
+
   if not shape.borders.all(border => border.all(position => @can_place(position))) {
     fail OffGrid {}
   }
@@ -34,7 +56,7 @@ pub fn Layout.cover(self, shape: Shape, max_cells: Int) -> Cover fails OffGrid |
 
   // A cell that no edge reaches is all in the shape or all out of it, and its center says which.
   inside = @cells_in(runs)
-  reached = on_edges.union(inside).into_list().sorted_by(cell => (cell.r, cell.q))
+  reached = in_range_order(on_edges.union(inside))
   if reached.size > max_cells { fail TooManyCells { max_cells } }
 
   var cut = Set<Cell>()
@@ -58,4 +80,17 @@ fn Layout.cells_on_edges(self, edges: [Edge], max_cells: Int) -> Set<Cell>
   }
 
   cells
+}
+
+fn in_range_order(cells: Set<Cell>) -> List<Cell> {
+  claim is_in_range_order(result)
+
+  cells.keys().sorted_by(cell => (cell.r, cell.q))
+}
+
+// Whether the cells are in order of r and then q, with no repeats.
+pub spec fn is_in_range_order(cells: [Cell]) -> Bool {
+  every j in 0..cells.size {
+    every i in 0..j { comes_before(cells[i], cells[j]) }
+  }
 }
