@@ -1,11 +1,15 @@
 // A program that uses the package. It counts sightings of gulls around a lake in hexagonal bins,
-// outlines the busy areas, and prints the chart as an SVG picture.
-import hexgrid { Cell, Corner, Layout, Point }
+// outlines the busy areas, and prints the chart as an SVG picture that's filled with bins.
+import hexgrid { Cell, Corner, Layout, Point, Shape }
 import markup
 import math { tau }
 import random
 
 const busy_count = 8
+const picture_size = Point { x: 620.0, y: 440.0 }
+
+// More bins than this would be too small to see.
+const max_bins = 100_000
 
 // Most gulls keep to the shore. The rest are on an island, or at a field to the east.
 fn sightings() -> List<Point> {
@@ -33,6 +37,13 @@ fn chart(layout: Layout, points: [Point]) -> Html {
   var counts = Map<Cell, Int>(), shapes = List<Html>()
   for point in points { counts.increment(layout.cell_at(point)) }
 
+  picture = Shape.rectangle(Point.zero(), picture_size)
+  for cell in layout.cover(picture, max_bins).reached {
+    if counts.has(cell) { continue }
+    path = closed_path(layout, cell.corners())
+    shapes.push("<path d='{path}' fill='whitesmoke' stroke='white'/>\n")
+  }
+
   for cell, count in counts {
     path = closed_path(layout, cell.corners())
     opacity = (F64(count) / F64(count + 25)).to_fixed(2)
@@ -45,7 +56,8 @@ fn chart(layout: Layout, points: [Point]) -> Html {
     shapes.push("<path d='{path}' fill='none' stroke='darkslategray' stroke-width='2'/>\n")
   }
 
-  "<svg xmlns='http://www.w3.org/2000/svg' viewBox='0 0 620 440'>\n{shapes}</svg>"
+  view_box = "0 0 {picture_size.x} {picture_size.y}"
+  "<svg xmlns='http://www.w3.org/2000/svg' viewBox='{view_box}'>\n{shapes}</svg>"
 }
 
 fn main() {
