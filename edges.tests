@@ -90,3 +90,34 @@ test "a position by itself reaches its own cell and no other" (seed: u64) {
     expect layout.cells_reached_by(Edge.between(position, position)) == [layout.cell_at(position)]
   }
 }
+
+test "a long edge reaches the cell of an end that's barely in it" (seed: u64) {
+  var rng = random.new(seed)
+  layout = Layout(each(Orientation.all), 0.3)
+  inside = point_near(edit rng, layout, layout.origin, 2.0)
+  outside = point_near(edit rng, layout, inside, 3000.0)
+  (near, _) = astride_a_border(layout, inside, outside)
+  expect layout.cells_reached_by(Edge.between(near, outside)).has(layout.cell_at(near))
+}
+
+test "a long edge settles its last tie as it does its first" {
+  (layout, rows) = (Layout(:pointy, 0.3), 100_000)
+  (top, bottom) = (layout.center(Cell(0, 0)), layout.center(Cell(-rows / 2, rows)))
+
+  // In the even rows it goes through a center, and in the odd ones it runs along a side.
+  column = List.filled_by(rows + 1, r => Cell(-(r / 2), r))
+  expect layout.cells_reached_by(Edge.between(top, bottom)) == column
+  expect layout.cells_cut_by(Edge.between(top, bottom)) == column.filter(cell => cell.r % 2 == 0)
+}
+
+test "a short edge near the origin reaches the cell of an end that's barely in it" (seed: u64) {
+  var rng = random.new(seed)
+  layout = Layout(each(Orientation.all), 0.3)
+  for _ in 0..20 {
+    inside = point_near(edit rng, layout, layout.origin, 0.5)
+    outside = point_near(edit rng, layout, inside, 3.0)
+    (near, far) = astride_a_border(layout, inside, outside)
+    reached = layout.cells_reached_by(Edge.between(near, far))
+    expect reached.has(layout.cell_at(near)) and reached.has(layout.cell_at(far))
+  }
+}
