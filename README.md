@@ -1,5 +1,5 @@
 # hexgrid
-Geometry for hexagonal grids, for boards and density charts. This Stet package converts between pixels, cells and staggered rows, turns and mirrors cells, lists lines, rings and ranges, and traces the outlines of any set of cells.
+Geometry for hexagonal grids, for boards and density charts. This Stet package converts between pixels, cells and staggered rows, turns and mirrors cells, lists lines, rings and ranges, traces the outlines of any set of cells, and lists the cells that a shape covers.
 
 Add it to your project with `stet add PATH/TO/THIS/FOLDER local/hexgrid`, and then:
 
@@ -43,6 +43,41 @@ demo/main.stet prints a density chart as an SVG picture. Build it with `stet bui
 | `Layout(orientation, size, origin)` | A grid in the plane, `:pointy` or `:flat` on top. `size` runs from a cell's center to a corner, and `origin` is the center of cell (0, 0). |
 | `layout.cell_at(point)` | The cell that a position belongs to. |
 | `layout.center(cell)`, `layout.position(corner)`, `layout.hexagon(cell)` | Positions to draw at. |
+| `Shape { borders }`, `Shape.rectangle(a, b)` | A shape in the plane, from lists of positions, or upright from two opposite corners. |
+| `layout.cover(shape, max_cells)` | The shape's `reached`, `centered` and `whole` cells. |
+
+## Shapes
+```stet
+import local/hexgrid { Layout, Point, Shape, TooManyCells }
+
+fn main() {
+  layout = Layout(:pointy, 10.0)
+
+  viewport = Shape.rectangle(Point { x: 0.0, y: 0.0 }, Point { x: 40.0, y: 30.0 })
+  in_view = layout.cover(viewport, max_cells: 10_000) catch TooManyCells(_) {
+    Console.print("Zoom in to see the board.")
+    return
+  }
+
+  Console.print("{in_view.reached.size} cells to draw")  // 9 cells to draw
+
+  park = [Point { x: -90.0, y: 60.0 }, Point { x: 0.0, y: -100.0 }, Point { x: 90.0, y: 60.0 }]
+  pond = [Point { x: -25.0, y: 20.0 }, Point { x: 0.0, y: -25.0 }, Point { x: 25.0, y: 20.0 }]
+  land = layout.cover(Shape { borders: [park, pond] }, max_cells: 10_000)
+  Console.print("{land.reached.size} bins")                           // 65 bins
+  Console.print("{land.centered.size} plots, {land.whole.size} dry")  // 52 plots, 26 dry
+}
+```
+
+Each border is joined by straight edges, and closed back to its first position. A position is in the shape if a ray from it crosses the edges an odd number of times. So holes and islands need no marking, and borders may run either way, cross, touch, or have any number of positions.
+
+| List | Its cells | What it suits |
+|-|-|-|
+| `reached` | Those that some position in the shape, or on an edge, belongs to. | Drawing a viewport with no gaps, and making a bin for every position in a region. |
+| `centered` | Those whose center is in the shape. | Sharing out cells among regions that meet corner to corner, so that each cell goes to one. It also turns outlines back into their cells. |
+| `whole` | The centered cells that no edge cuts into. Running along a side or touching a corner isn't a cut. | Placing things that have to fit, and comparing counts from bins that are all inside a region. |
+
+Each list is in order of r and then q, as a range is. The call fails with `OffGrid` if `cell_at` would for any of the shape's positions. Otherwise it fails with `TooManyCells` if the shape reaches more than `max_cells`.
 
 ## Directions and ties
 As on a screen, y grows downward. Directions, sides and corners are numbered clockwise from 0 to 5, and side n runs from corner n to the next.
@@ -60,12 +95,18 @@ As on a screen, y grows downward. Directions, sides and corners are numbered clo
 
 A position on a border belongs to the cell whose center is lowest on the screen, and then to the one on the right. Lines follow the same rule. So that rounding can't decide a tie, a position that's less than about a millionth of the cell size from a border may count as on it. Rounding grows further out, so if the position or the origin is more than 10^8 cell sizes from the point (0, 0), that margin is up to 10^-14 of its distance, and never more than 0.3 of the cell size.
 
+A center that's on a shape's edge, or at its end, counts as if it had moved a hair down the screen, and then far less to the right. So a rectangle has the centers on its top and left edges. Whatever is within the margin of an edge may count as on it. There are three kinds of tie where a stronger rule comes first:
+- So that pieces never share a center, an edge that's almost upright may have its centers on either side. An upright edge is safe, and so is one that leans by 3 in a million, if it and the origin are within 1,000 cell sizes of (0, 0). The lean that's needed grows with that distance until it's 1 in 10, and beyond 10^13 cell sizes it's 3 in 10.
+- So that no position's cell is missed, an edge that passes through a corner may reach all three cells there, since `cell_at` can give them for positions beside it. In a flat layout, an upright edge always reaches the cells whose left or right tips it passes.
+- For the same reason, more than about 3 × 10^13 cell sizes out, an edge on a border may reach the cells on both sides.
+
 ## Limits
 - The grid ends 10^18 steps from cell (0, 0). A call that needs a cell beyond that fails with `OffGrid`. Calls that take only cells reach the whole grid, and `center`, `position` and `hexagon` answer for every cell.
 - Positions are F64s, which get coarser away from the point (0, 0). So `cell_at` fails with `OffGrid` if a position isn't finite, or if its x or y is more than 10^14 cell sizes from zero.
 - A layout is refused with `:size_too_small` if its size is below 10^-300, and with `:origin_too_far` if its origin's x or y is more than 10^14 cell sizes from zero. A value that's exactly at a limit is accepted.
 - Within these limits, a position gets its nearest cell, apart from the margin for ties. **At worst, it's 0.3 of the cell size outside the cell that it's given.** A cell's center leads back to that cell, unless the center is beyond the limit, where the call fails.
 - Lists are built whole, and one that doesn't fit in memory ends the program. So check a distance or a radius that comes from outside before you list its cells. A million cells take about 10 ms to list. Outlining them takes about half a second if they're solid, and about four seconds and 700 MB if none touch.
+- `cover` takes time and memory by the edges and the cells that they cross or enclose, and never by the space between borders. A coastline of 100,000 edges around a million cells takes about a third of a second, and two seconds if each edge crosses a hundred cells. A refusal costs about as much as the largest shape that's allowed, or less. So take `max_cells` from what fits in memory, at about 100 bytes a cell.
 
 ## What's proved
 These hold for every cell on the grid.
@@ -80,6 +121,10 @@ These hold for what `outlines` returns, for any list of cells.
 - Each connected group has one outline. Its outer border and holes, each closed back to its first corner, run once along every side between the group and a cell outside it, with the group on their right. They have no other edges.
 - Taken as a polygon with its holes, an outline encloses the centers of its group's cells, and of no others. So each of the given cells is in exactly one outline, and any other cell is in none.
 - Each border starts at its first corner in order of r and then q. Outlines, and the holes of each, are in the order of those corners, and `outer` is the border that has the group's first corner.
+
+These hold for `cover`, for any shape. Which cells are in its lists is only tested.
+- Each list is in order, with no repeats. Whole cells are centered, centered cells are reached, and no more are reached than the caller allowed.
+- A position that isn't finite and within 10^14 cell sizes of zero makes it fail with `OffGrid`, however many cells the shape reaches.
 
 These hold for positions. The prover can't follow very large floats, so some stop short of the limits above.
 - A size that isn't at least 10^-300, or an origin that isn't finite and within 10^14 cell sizes of zero, is refused. Any other layout is accepted if its size is at most 10^40, and its origin's x and y are within ±10^55.
@@ -96,6 +141,8 @@ These hold for positions. The prover can't follow very large floats, so some sto
 - That a layout is refused as too large just when one of its corners would have no finite position.
 - Where things are on the screen: the positions of centers and corners, that directions are numbered clockwise, and that each stagger pushes the rows or columns that it names.
 - That `outer` by itself goes clockwise and each hole counterclockwise, and that the order of the cells and any repeats make no difference. Outlines are compared with a model that treats them as polygons.
+- That `cover` lists the right cells, settles ties as above, and accepts every shape that's within the limits. It's compared with a model that looks at every cell, at all sizes and out to the limit.
+- That the cell of any position in a shape or on an edge is reached, that pieces share out the centered cells, that the outlines of a set of cells cover just that set, and that the order and direction of borders make no difference.
 
 ## What's checked at run time
 A direction outside 0 to 5, a negative radius, or a `Cell { … }` or `Corner { … }` that's off the grid is the caller's mistake. It's checked where the caller writes it, unless their compiler proves it safe.
