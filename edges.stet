@@ -1,8 +1,6 @@
 // The cells that an edge reaches, and those that it cuts into.
 part of hexgrid
 
-import arrays
-
 // A short way across the plane in axial coordinates, which needn't be whole.
 data Axial { q: F64, r: F64 }
 
@@ -94,19 +92,19 @@ fn Axial.measures(self) -> [F64; 3] { [2.0 * @q + @r, @q + 2.0 * @r, @r - @q] }
 // row, each of those four conditions is a pair of bounds on q.
 fn Segment.cells_met(self, scale: F64) -> List<Cell> fails OffGrid {
   (from, change) = (@start.measures(), @travel.measures())
-  low = arrays.map([0, 1, 2], i => from[i] + min(change[i], 0.0) - scale)
-  high = arrays.map([0, 1, 2], i => from[i] + max(change[i], 0.0) + scale)
+  (low_0, high_0) = widened(from[0], change[0], scale)
+  (low_1, high_1) = widened(from[1], change[1], scale)
+  (low_2, high_2) = widened(from[2], change[2], scale)
 
   // A hexagon's corners are two thirds of the way to the next row.
-  first_row = whole_number((@start.r + min(@travel.r, 0.0) - scale / 1.5).ceil())
-  last_row = whole_number((@start.r + max(@travel.r, 0.0) + scale / 1.5).floor())
+  (r_low, r_high) = widened(@start.r, @travel.r, scale / 1.5)
 
   var cells = List<Cell>()
-  for row in first_row..=last_row {
+  for row in whole_number(r_low.ceil())..=whole_number(r_high.floor()) {
     r = F64(row)
     (line_low, line_high) = @bounds_near_line(r, scale)
-    q_low = max(max(line_low, (low[0] - r) / 2.0), max(low[1] - 2.0 * r, r - high[2]))
-    q_high = min(min(line_high, (high[0] - r) / 2.0), min(high[1] - 2.0 * r, r - low[2]))
+    q_low = max(max(line_low, (low_0 - r) / 2.0), max(low_1 - 2.0 * r, r - high_2))
+    q_high = min(min(line_high, (high_0 - r) / 2.0), min(high_1 - 2.0 * r, r - low_2))
     if q_low > q_high { continue }
     for q in whole_number(q_low.ceil())..=whole_number(q_high.floor()) {
       cells.push(Cell.new(@base.q + q, @base.r + row))
@@ -114,6 +112,11 @@ fn Segment.cells_met(self, scale: F64) -> List<Cell> fails OffGrid {
   }
 
   cells
+}
+
+// Returns the least and greatest values on the way from `from`, with `room` added at each end.
+fn widened(from: F64, change: F64, room: F64) -> (F64, F64) {
+  (from + min(change, 0.0) - room, from + max(change, 0.0) + room)
 }
 
 // Returns the least and greatest q in a row at which a scaled hexagon meets the segment's line. If
