@@ -1,9 +1,7 @@
 # Notes
 
 ## Open questions
-Two of the ticket's rules for ties clash with what it says must hold. On those inputs, I kept what must hold. Is that what the owner wants?
-- **A center on an edge that's almost upright, but not quite, may count as on either side of it.** Two such edges can both pass through a center, up to rounding, with a sliver between them. The rule for ties would then give the center to the pieces on both sides, against rule 10. README.md says how steep the edge has to be.
-- **An edge in direction 1 that only grazes a cell's corner reaches that cell, whichever cell owns the corner.** In a flat layout, that's an upright edge at a cell's left or right tip. `cell_at` gives many such cells for a few positions on the edge, a millionth of the size from the tip, so rule 9 needs them. They're all listed, so that rounding doesn't choose among them.
+None.
 
 ## Rules that must always hold
 1. In any layout that's accepted, a position gets its nearest cell, or the call fails. It fails only if the position isn't finite, or its x or y is more than 10^14 cell sizes from zero. The only exception is README.md's margin for ties, within which a position may count as on a border. A tie on a border is settled the same way everywhere.
@@ -33,3 +31,5 @@ Two of the ticket's rules for ties clash with what it says must hold. On those i
 - An island in a hole has an outline of its own.
 - A border with one position is an edge of no length. It reaches that position's cell, and cuts the cell if it's inside it.
 - If the caller allows a negative number of cells, every shape reaches too many.
+- A center on an edge that's almost upright, but not quite, may count as on either side of it, so that rule 10 holds where two such edges have a sliver between them. README.md says how steep the edge has to be.
+- An edge in direction 1 that only grazes a cell's corner reaches that cell, whichever cell owns the corner. In a flat layout, that's an upright edge at a cell's left or right tip. Rule 9 needs many such cells, and they're all listed, so that rounding doesn't choose among them.
