@@ -17,6 +17,9 @@ None.
 11. A shape made from the outlines of any set of cells, within the limits, has exactly that set as its centered cells and as its whole cells.
 12. Whole cells are centered, and centered cells are reached. Each list has its cells once, in a range's order, and doesn't depend on the order of the borders, or on where each starts or which way it runs.
 13. A shape with a position that `cell_at` refuses fails in the same way. Failing that, it's refused just when it reaches more cells than the caller allows. Time and memory never go by the empty space between its borders.
+14. A group that's turned in place turns about its middle. No cell is nearer than that to the average of the group's centers, anywhere on the grid. A cell that's listed more than once counts once.
+15. A piece turns in place the same way wherever it stands: moving it and then turning it gives the same cells as turning it and then moving it, so long as it stays on the grid.
+16. Turning a piece in place doesn't change its middle, even in a tie. So rule 2 holds when the six turns are made one at a time, and a turn back undoes a turn.
 
 ## Other rules
 - A layout is refused if its size isn't above zero, if its origin isn't finite, or if the two are so large that a far cell would have a corner with no finite position. Failing those, it's refused if its size is below 10^-300, and then if its origin's x or y is more than 10^14 cell sizes from zero. Every other layout is accepted.
@@ -24,6 +27,7 @@ None.
 - At the grid's edge, a range has just the cells that exist. A ring or `neighbors` fails instead, since callers count on its size and order.
 - A ring of radius 0 is the cell itself.
 - A negative number of turns goes counterclockwise. A group keeps its order when it's turned or mirrored.
+- A turn in place keeps the group's order and repeats, and fails only if a cell would land off the grid. An empty group gives an empty group.
 - Column 0 of row 0 is cell (0, 0) in every stagger.
 - A range lists its cells in order of r, and then of q.
 - A line has the same cells from either end.
