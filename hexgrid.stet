@@ -10,7 +10,7 @@ import vectors { Vec2 }
 must not panic
 must terminate
 
-part cells, symmetry, staggered, ranges, rings, corners, layout, borders, lines
+part cells, symmetry, middles, staggered, ranges, rings, corners, layout, borders, lines
 part tracing, groups, outlines
 part shapes, edges, centers, covers
 part proofs/borders, proofs/limits, proofs/ties, proofs/lines
