@@ -21,6 +21,13 @@ fn main() {
   check("ring", () => center.ring(166_667).size == 1_000_002)
   check("line", () => center.line_to(center.plus(Cell(1_000_000, -314_159))).size == 1_000_001)
   check("turn", () => hexgrid.turn(hexgrid.turn(cells, center, 2), center, 4) == cells)
+  check("turn in place", () => hexgrid.turn_in_place(cells, 1) == hexgrid.turn(cells, center, 1))
+  check("turn in place, at the grid's edge", () => {
+    far = Cell(hexgrid.grid_radius - radius, 0)
+    piece = far.range(radius).cells()
+    hexgrid.turn_in_place(piece, 1) == hexgrid.turn(piece, far, 1)
+  })
+
   check("positions", () => cells.all(cell => layout.cell_at(layout.center(cell)) == cell))
 
   check("one solid outline", () => {
