@@ -95,4 +95,8 @@ pub fn Cell.neighbors(self) -> [Cell; 6] fails OffGrid {
 // The number of steps from (0, 0) to (q, r).
 pub spec fn length(q: Int, r: Int) -> Int { (max(q, -q) + max(r, -r) + max(q + r, -q - r)) / 2 }
 
+// The squared distance in the plane from (0, 0) to the axial coordinates (q, r), if the centers of
+// neighbors are 1 apart.
+pub spec fn squared_length(q: Int, r: Int) -> Int { q * q + q * r + r * r }
+
 pub spec fn is_on_grid(q: Int, r: Int) -> Bool { length(q, r) <= grid_radius }

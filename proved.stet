@@ -1,6 +1,7 @@
 // Laws that relate several calls. This file is only here for its proofs, and users can't import it.
 import ./hexgrid {
   Axis, Cell, Corner, Direction, Offset, Stagger, comes_before, has_room_to_turn, is_on_line,
+  squared_length,
 }
 
 pub fn after_six_turns(cell: Cell, center: Cell, turns: Int) -> Cell {
@@ -61,10 +62,6 @@ pub proof fn a_line_is_the_same_from_either_end(a: Cell, b: Cell) {
     }
   }
 }
-
-// The squared distance in the plane from (0, 0) to the axial coordinates (q, r), if the centers of
-// neighbors are 1 apart.
-pub spec fn squared_length(q: Int, r: Int) -> Int { q * q + q * r + r * r }
 
 // No other center is nearer to a point than its owner's, and one that's as near has lost the tie.
 // So no point has two owners.
