@@ -153,3 +153,32 @@ pub spec fn goes_first(q: Int, r: Int, other_q: Int, other_r: Int, first: Cell) 
   length(a.0, a.1) < length(b.0, b.1)
     or (length(a.0, a.1) == length(b.0, b.1) and b.0 * a.1 - b.1 * a.0 > 0)
 }
+
+// Whether `moved` is the same group, with each cell shifted by q and r.
+pub spec fn is_moved(moved: [Cell], cells: [Cell], q: Int, r: Int) -> Bool {
+  moved.size == cells.size
+    and every i, cell in cells { moved[i].q == cell.q + q and moved[i].r == cell.r + r }
+}
+
+// If a piece can be turned and then moved, moving it and then turning it gives the same cells.
+pub proof fn a_piece_turns_the_same_anywhere(
+  cells: [Cell],
+  moved: [Cell],
+  expected: [Cell],
+  q: Int,
+  r: Int,
+  turns: Int,
+) {
+  require is_moved(moved, cells, q, r)
+  require turn_in_place(cells, turns) returns turned and is_moved(expected, turned, q, r)
+
+  claim turn_in_place(moved, turns) == expected
+
+  if cells.size > 0 {
+    (middle, new_middle) = (middle_of(cells), middle_of(moved))
+    the_middle_moves_too(middle, new_middle, cells, moved, q, r)
+    prove every i, cell in moved { cell.turned(new_middle, turns) == expected[i] } by {
+      a_cell_turns_the_same_anywhere(cells[i], middle, cell, new_middle, expected[i], q, r, turns)
+    }
+  }
+}

@@ -171,3 +171,68 @@ proof fn the_winner_is_the_middle(middle: Cell, nearest: [Cell], cells: [Cell]) 
     }
   }
 }
+
+proof fn the_totals_move_too(cells: [Cell], moved: [Cell], q: Int, r: Int) {
+  require is_moved(moved, cells, q, r)
+
+  spec before = totals_of(cells)
+
+  claim totals_of(moved) == Totals {
+    q: before.q + before.count * q,
+    r: before.r + before.count * r,
+    count: before.count,
+  }
+
+  if cells.size > 0 {
+    last = cells.size - 1
+    the_totals_move_too(cells[..last], moved[..last], q, r)
+    prove every i in 0..last { (moved[i] == moved[last]) == (cells[i] == cells[last]) }
+    prove moved[..last].has(moved[last]) == cells[..last].has(cells[last])
+  }
+}
+
+proof fn the_middle_moves_too(
+  middle: Cell,
+  new_middle: Cell,
+  cells: [Cell],
+  moved: [Cell],
+  q: Int,
+  r: Int,
+) {
+  require is_moved(moved, cells, q, r), is_middle(middle, cells), is_middle(new_middle, moved)
+
+  claim new_middle.q == middle.q + q and new_middle.r == middle.r + r
+
+  the_totals_move_too(cells, moved, q, r)
+  prove cells.size > 0 and moved[0].q == cells[0].q + q and moved[0].r == cells[0].r + r
+  if new_middle.q != middle.q + q or new_middle.r != middle.r + r {
+    // Each would be better than the other.
+    prove is_better_middle(middle, new_middle.q - q, new_middle.r - r, cells)
+    prove is_better_middle(new_middle, middle.q + q, middle.r + r, moved)
+    (before, after) = (totals_of(cells), totals_of(moved))
+    prove before.squared_distance(middle.q, middle.r)
+      == after.squared_distance(middle.q + q, middle.r + r)
+
+    prove before.squared_distance(new_middle.q - q, new_middle.r - r)
+      == after.squared_distance(new_middle.q, new_middle.r)
+  }
+}
+
+proof fn a_cell_turns_the_same_anywhere(
+  cell: Cell,
+  center: Cell,
+  moved: Cell,
+  new_center: Cell,
+  expected: Cell,
+  q: Int,
+  r: Int,
+  turns: Int,
+) {
+  require moved.q == cell.q + q, moved.r == cell.r + r
+  require new_center.q == center.q + q, new_center.r == center.r + r
+  require cell.turned(center, turns) returns turned
+    and expected.q == turned.q + q
+    and expected.r == turned.r + r
+
+  claim moved.turned(new_center, turns) == expected
+}
