@@ -182,3 +182,45 @@ pub proof fn a_piece_turns_the_same_anywhere(
     }
   }
 }
+
+// So a piece never creeps across the board, however often it's turned.
+pub proof fn a_turn_keeps_the_middle(cells: [Cell], turns: Int) {
+  require cells.size > 0
+
+  claim if turn_in_place(cells, turns) returns turned { middle_of(turned) == middle_of(cells) }
+
+  if turn_in_place(cells, turns) returns turned {
+    middle = middle_of(cells)
+    prove every i, cell in cells { is_turned(turned[i], cell, middle, turns.floor_mod(6)) } by {
+      turned_is_a_rotation(cell, middle, turns)
+    }
+
+    the_middle_stays(middle, middle_of(turned), cells, turned, turns.floor_mod(6))
+  }
+}
+
+// So six turns restore a piece even if they're made one at a time, and a turn back undoes a turn.
+pub proof fn turns_in_place_add_up(cells: [Cell], turns: Int, more: Int, total: Int) {
+  require (turns + more - total) % 6 == 0
+
+  claim if turn_in_place(cells, turns) returns turned {
+    (turn_in_place(turned, more) succeeds) == (turn_in_place(cells, total) succeeds)
+      and if turn_in_place(turned, more) returns last { turn_in_place(cells, total) == last }
+  }
+
+  if cells.size > 0 and turn_in_place(cells, turns) returns turned {
+    a_turn_keeps_the_middle(cells, turns)
+    middle = middle_of(cells)
+    prove every i, cell in cells { land_together(turned[i], more, cell, total, middle) } by {
+      turns_add_up(cell, turned[i], middle, turns, more, total)
+    }
+
+    groups_land_together(turned, more, cells, total, middle)
+  }
+}
+
+pub proof fn a_full_turn_in_place_changes_nothing(cells: [Cell], turns: Int) {
+  require turns % 6 == 0
+
+  claim turn_in_place(cells, turns) == cells
+}

@@ -236,3 +236,165 @@ proof fn a_cell_turns_the_same_anywhere(
 
   claim moved.turned(new_center, turns) == expected
 }
+
+spec fn rotated(q: Int, r: Int, turns: Direction) -> (Int, Int) {
+  match turns {
+    0 => (q, r)
+    1 => (-r, q + r)
+    2 => (-q - r, q)
+    3 => (-q, -r)
+    4 => (r, -q - r)
+    5 => (q + r, -q)
+  }
+}
+
+spec fn is_turned(turned: Cell, cell: Cell, center: Cell, turns: Direction) -> Bool {
+  (turned.q - center.q, turned.r - center.r) == rotated(cell.q - center.q, cell.r - center.r, turns)
+}
+
+spec fn are_turned(turned: [Cell], cells: [Cell], center: Cell, turns: Direction) -> Bool {
+  turned.size == cells.size and every i, cell in cells { is_turned(turned[i], cell, center, turns) }
+}
+
+// The way from a center to the average, times the count.
+spec fn Totals.away_from(self, center: Cell) -> (Int, Int) {
+  (@q - @count * center.q, @r - @count * center.r)
+}
+
+proof fn turned_is_a_rotation(cell: Cell, center: Cell, turns: Int) {
+  claim if cell.turned(center, turns) returns turned {
+    is_turned(turned, cell, center, turns.floor_mod(6))
+  }
+}
+
+proof fn the_totals_turn_too(cells: [Cell], turned: [Cell], center: Cell, turns: Direction) {
+  require are_turned(turned, cells, center, turns)
+
+  spec away = totals_of(cells).away_from(center)
+
+  claim totals_of(turned).count == totals_of(cells).count
+  claim totals_of(turned).away_from(center) == rotated(away.0, away.1, turns)
+
+  if cells.size > 0 {
+    last = cells.size - 1
+    the_totals_turn_too(cells[..last], turned[..last], center, turns)
+    prove every i in 0..last { (turned[i] == turned[last]) == (cells[i] == cells[last]) }
+    prove turned[..last].has(turned[last]) == cells[..last].has(cells[last])
+  }
+}
+
+proof fn a_rotation_keeps_measures(q: Int, r: Int, other_q: Int, other_r: Int, turns: Direction) {
+  spec a = rotated(q, r, turns)
+  spec b = rotated(other_q, other_r, turns)
+
+  claim length(a.0, a.1) == length(q, r) and length(b.0, b.1) == length(other_q, other_r)
+  claim squared_length(a.0, a.1) == squared_length(q, r)
+  claim squared_length(b.0, b.1) == squared_length(other_q, other_r)
+  claim b.0 * a.1 - b.1 * a.0 == other_q * r - other_r * q
+}
+
+proof fn the_middle_stays(
+  middle: Cell,
+  new_middle: Cell,
+  cells: [Cell],
+  turned: [Cell],
+  turns: Direction,
+) {
+  require are_turned(turned, cells, middle, turns)
+  require is_middle(middle, cells), is_middle(new_middle, turned)
+
+  claim new_middle == middle
+
+  if new_middle != middle {
+    // Turned back, the new middle would have been better than the old one.
+    (x, y) = rotated(new_middle.q - middle.q, new_middle.r - middle.r, (6 - turns) % 6)
+    prove rotated(x, y, turns) == (new_middle.q - middle.q, new_middle.r - middle.r)
+    prove is_better_middle(new_middle, middle.q, middle.r, turned)
+    prove is_better_middle(middle, middle.q + x, middle.r + y, cells)
+    the_totals_turn_too(cells, turned, middle, turns)
+    distances_turn_too(totals_of(cells), totals_of(turned), middle, x, y, turns)
+    prove is_turned(turned[0], cells[0], middle, turns)
+    ties_turn_too(cells[0], turned[0], middle, x, y, turns)
+  }
+}
+
+proof fn distances_turn_too(
+  before: Totals,
+  after: Totals,
+  center: Cell,
+  x: Int,
+  y: Int,
+  turns: Direction,
+) {
+  require after.count == before.count
+  require after.away_from(center)
+    == rotated(before.away_from(center).0, before.away_from(center).1, turns)
+
+  spec way = rotated(x, y, turns)
+
+  claim after.squared_distance(center.q, center.r) == before.squared_distance(center.q, center.r)
+  claim after.squared_distance(center.q + way.0, center.r + way.1)
+    == before.squared_distance(center.q + x, center.r + y)
+
+  (q, r) = before.away_from(center)
+  a_rotation_keeps_measures(q, r, q - before.count * x, r - before.count * y, turns)
+  prove rotated(q - before.count * x, r - before.count * y, turns)
+    == (after.q - after.count * (center.q + way.0), after.r - after.count * (center.r + way.1))
+}
+
+proof fn ties_turn_too(first: Cell, turned: Cell, center: Cell, x: Int, y: Int, turns: Direction) {
+  require is_turned(turned, first, center, turns)
+
+  spec way = rotated(x, y, turns)
+
+  claim goes_first(center.q, center.r, center.q + x, center.r + y, first)
+    == goes_first(center.q, center.r, center.q + way.0, center.r + way.1, turned)
+
+  (q, r) = (center.q - first.q, center.r - first.r)
+  a_rotation_keeps_measures(q, r, q + x, r + y, turns)
+  prove rotated(q, r, turns) == (center.q - turned.q, center.r - turned.r)
+  prove rotated(q + x, r + y, turns) == (center.q + way.0 - turned.q, center.r + way.1 - turned.r)
+}
+
+// Whether the two turns lead to the same cell, or both fail.
+spec fn land_together(a: Cell, turns: Int, b: Cell, other_turns: Int, center: Cell) -> Bool {
+  opaque
+  redirected(a, center, turns, turns + 1) == redirected(b, center, other_turns, other_turns + 1)
+}
+
+proof fn redirected_is_rotated(cell: Cell, center: Cell, turns: Int) {
+  spec way = rotated(cell.q - center.q, cell.r - center.r, turns.floor_mod(6))
+
+  claim redirected(cell, center, turns, turns + 1) == (center.q + way.0, center.r + way.1)
+}
+
+proof fn rotations_add_up(q: Int, r: Int, turns: Direction, more: Direction) {
+  claim rotated(rotated(q, r, turns).0, rotated(q, r, turns).1, more)
+    == rotated(q, r, (turns + more) % 6)
+}
+
+proof fn turns_add_up(cell: Cell, turned: Cell, center: Cell, turns: Int, more: Int, total: Int) {
+  require (turns + more - total) % 6 == 0, cell.turned(center, turns) == turned
+
+  claim land_together(turned, more, cell, total, center)
+
+  prove total.floor_mod(6) == (turns.floor_mod(6) + more.floor_mod(6)) % 6
+
+  turned_is_a_rotation(cell, center, turns)
+  redirected_is_rotated(turned, center, more)
+  redirected_is_rotated(cell, center, total)
+  rotations_add_up(cell.q - center.q, cell.r - center.r, turns.floor_mod(6), more.floor_mod(6))
+}
+
+proof fn groups_land_together(a: [Cell], turns: Int, b: [Cell], other_turns: Int, center: Cell) {
+  require a.size == b.size
+  require every i, cell in b { land_together(a[i], turns, cell, other_turns, center) }
+
+  claim (turn(a, center, turns) succeeds) == (turn(b, center, other_turns) succeeds)
+  claim if turn(a, center, turns) returns last { turn(b, center, other_turns) == last }
+
+  prove every i, cell in b {
+    (a[i].turned(center, turns) succeeds) == (cell.turned(center, other_turns) succeeds)
+      and if a[i].turned(center, turns) returns last { cell.turned(center, other_turns) == last }
+  }
+}
