@@ -33,6 +33,7 @@ demo/main.stet prints a density chart as an SVG picture. Build it with `stet bui
 | `cell.neighbor(direction)`, `cell.neighbors()` | The cells that touch it. |
 | `a.distance(b)`, `a.plus(b)`, `a.minus(b)` | The steps between cells, and shifts. |
 | `cell.turned(center, turns)`, `hexgrid.turn(cells, center, turns)` | A cell or a group, turned clockwise by 60° for each turn. |
+| `hexgrid.turn_in_place(cells, turns)` | A group, turned in the same way about its own middle. |
 | `cell.mirrored(center, axis)`, `hexgrid.mirror(cells, center, axis)` | A cell or a group, reflected in `:through_side(n)` or `:through_corner(n)`. |
 | `cell.to_offset(stagger)`, `Cell.from_offset(offset, stagger)` | A column and a row, and back. The stagger is `:odd_rows` or `:even_rows` for a pointy layout, and `:odd_columns` or `:even_columns` for a flat one. |
 | `a.line_to(b)` | The cells from `a` to `b`, including both. |
@@ -45,6 +46,21 @@ demo/main.stet prints a density chart as an SVG picture. Build it with `stet bui
 | `layout.center(cell)`, `layout.position(corner)`, `layout.hexagon(cell)` | Positions to draw at. |
 | `Shape { borders }`, `Shape.rectangle(a, b)` | A shape in the plane, from lists of positions, or upright from two opposite corners. |
 | `layout.cover(shape, max_cells)` | The shape's `reached`, `centered` and `whole` cells. |
+
+## Turning in place
+```stet
+import local/hexgrid { Cell }
+
+fn main() {
+  bar = [Cell(0, 0), Cell(1, 0), Cell(2, 0)]
+  turned = hexgrid.turn_in_place(bar, 1)
+  Console.print("{turned.map(cell => (cell.q, cell.r))}")  // [(1, -1), (1, 0), (1, 1)]
+}
+```
+
+A group's middle is the cell whose center is nearest to the average of the group's centers, in which a repeated cell counts once. It needn't be in the group. The result keeps the group's order and repeats, and the call fails with `OffGrid` only if a cell would land off the grid.
+
+If several cells are equally near, the middle is the one that's fewest steps from the group's first cell. If two are as few steps away, it's the one that's clockwise from the other, going around the first cell. So a piece of two neighbors turns about its first. The first cell turns with the piece, so the middle stays where it is: six single turns restore a piece, and a turn back undoes a turn. **Keep the same cell first between turns.** If you sort the cells each time, a piece with a tie may creep across the board.
 
 ## Shapes
 ```stet
@@ -105,7 +121,7 @@ A center that's on a shape's edge, or at its end, counts as if it had moved a ha
 - Positions are F64s, which get coarser away from the point (0, 0). So `cell_at` fails with `OffGrid` if a position isn't finite, or if its x or y is more than 10^14 cell sizes from zero.
 - A layout is refused with `:size_too_small` if its size is below 10^-300, and with `:origin_too_far` if its origin's x or y is more than 10^14 cell sizes from zero. A value that's exactly at a limit is accepted.
 - Within these limits, a position gets its nearest cell, apart from the margin for ties. **At worst, it's 0.3 of the cell size outside the cell that it's given.** A cell's center leads back to that cell, unless the center is beyond the limit, where the call fails.
-- Lists are built whole, and one that doesn't fit in memory ends the program. So check a distance or a radius that comes from outside before you list its cells. A million cells take about 10 ms to list. Outlining them takes about half a second if they're solid, and about four seconds and 700 MB if none touch.
+- Lists are built whole, and one that doesn't fit in memory ends the program. So check a distance or a radius that comes from outside before you list its cells. A million cells take about 10 ms to list, and about 100 ms to turn in place. Outlining them takes about half a second if they're solid, and about four seconds and 700 MB if none touch.
 - `cover` takes time and memory by the edges and the cells that they cross or enclose, and never by the space between borders. A coastline of 100,000 edges around a million cells takes about a third of a second, and two seconds if each edge crosses a hundred cells. A refusal costs about as much as the largest shape that's allowed, or less. So take `max_cells` from what fits in memory, at about 100 bytes a cell.
 
 ## What's proved
@@ -116,6 +132,12 @@ These hold for every cell on the grid.
 - A line has one more cell than its distance, starts and ends where it should, and each cell is a neighbor of the last. Each is the cell that's nearest to its point on the straight line, by the rule for ties, so a line is the same from either end.
 - A ring, a range or an intersection lists each of its cells once, and no others. `is_empty` is exact.
 - Every call ends, and nothing overflows or panics, short of running out of memory.
+
+These hold for `turn_in_place`, for any list of cells, anywhere on the grid.
+- It turns the group as `turn` does, about its middle, and fails just when a cell would land off the grid. An empty group gives an empty group.
+- No cell is nearer than the middle to the average of the group's distinct cells, and one that's as near has lost by the rule for ties.
+- Moving a piece and then turning it gives the same cells as turning it and then moving it, so long as it stays on the grid.
+- A turn keeps the middle, and two turns give what one turn by their sum does. So six single turns restore a piece, and a turn back undoes a turn, unless it leaves the grid on the way.
 
 These hold for what `outlines` returns, for any list of cells.
 - Each connected group has one outline. Its outer border and holes, each closed back to its first corner, run once along every side between the group and a cell outside it, with the group on their right. They have no other edges.
@@ -139,7 +161,7 @@ These hold for positions. The prover can't follow very large floats, so some sto
 - That a position is at most 0.3 of the size outside its cell, where the proof only gives three quarters.
 - Positions and centers at other sizes, from 10^-300 to the largest.
 - That a layout is refused as too large just when one of its corners would have no finite position.
-- Where things are on the screen: the positions of centers and corners, that directions are numbered clockwise, and that each stagger pushes the rows or columns that it names.
+- Where things are on the screen: the positions of centers and corners, that directions are numbered clockwise, that a tie for a group's middle goes clockwise too, and that each stagger pushes the rows or columns that it names.
 - That `outer` by itself goes clockwise and each hole counterclockwise, and that the order of the cells and any repeats make no difference. Outlines are compared with a model that treats them as polygons.
 - That `cover` lists the right cells, settles ties as above, and accepts every shape that's within the limits. It's compared with a model that looks at every cell, at all sizes and out to the limit.
 - That the cell of any position in a shape or on an edge is reached, that pieces share out the centered cells, that the outlines of a set of cells cover just that set, and that the order and direction of borders make no difference.
