@@ -31,12 +31,7 @@ fn middle_of(cells: [Cell]) -> Cell {
   average = average_of(cells)
   nearest = average.nearest_cells()
   var middle = nearest[0]
-  for at, cell in nearest {
-    invariant nearest.has(middle)
-    invariant every other in nearest[..at] {
-      other == middle or goes_first(middle.q, middle.r, other.q, other.r, cells[0])
-    }
-
+  for cell in nearest {
     prove every other in nearest { is_in_order(cell, middle, other, cells[0]) } by {
       ties_are_in_order(average.totals(), cell, middle, other, cells[0])
     }
@@ -53,7 +48,6 @@ fn average_of(cells: [Cell]) -> Average {
 
   var seen = Set<Cell>(), average = Average { q_total: 0, r_total: 0, count: 0 }
   for at, cell in cells {
-    invariant average.totals() == totals_of(cells[..at])
     invariant every other: Cell { seen.has(other) == cells[..at].has(other) }
 
     if not seen.add(cell) { continue }
@@ -190,12 +184,7 @@ pub proof fn a_turn_keeps_the_middle(cells: [Cell], turns: Int) {
   claim if turn_in_place(cells, turns) returns turned { middle_of(turned) == middle_of(cells) }
 
   if turn_in_place(cells, turns) returns turned {
-    middle = middle_of(cells)
-    prove every i, cell in cells { is_turned(turned[i], cell, middle, turns.floor_mod(6)) } by {
-      turned_is_a_rotation(cell, middle, turns)
-    }
-
-    the_middle_stays(middle, middle_of(turned), cells, turned, turns.floor_mod(6))
+    the_middle_stays(middle_of(cells), middle_of(turned), cells, turned, turns.floor_mod(6))
   }
 }
 

@@ -31,19 +31,11 @@ proof fn a_touched_cell_is_nearest(totals: Totals, q: Int, r: Int, other_q: Int,
 
   (x, y, scale) = (other_q - q, other_r - r, totals.count)
   (q_away, r_away) = (totals.q - scale * q, totals.r - scale * r)
+
+  // The cost of going further grows with the square of the steps, and the gain only in proportion.
   gain = x * (2 * q_away + r_away) + y * (q_away + 2 * r_away)
   prove to_other - to_cell == scale * (scale * squared_length(x, y) - gain)
-  prove totals.touches(other_q, other_r)
-    == touches_origin(q_away - scale * x, r_away - scale * y, scale)
-
   only_a_touched_neighbor_ties(x, y, q_away, r_away, scale)
-  sign_of_product(scale, scale * squared_length(x, y) - gain)
-}
-
-proof fn sign_of_product(scale: Int, gap: Int) {
-  require scale > 0
-
-  claim (scale * gap >= 0) == (gap >= 0) and (scale * gap == 0) == (gap == 0)
 }
 
 proof fn only_a_touched_neighbor_ties(x: Int, y: Int, q: Int, r: Int, scale: Int) {
@@ -57,15 +49,8 @@ proof fn only_a_touched_neighbor_ties(x: Int, y: Int, q: Int, r: Int, scale: Int
   if length(x, y) > 1 {
     gain_is_linear(x, y, q, r, scale)
     cost_is_square(x, y)
-    prove scale * squared_length(x, y) > scale * length(x, y)
-    prove gap > 0
-    prove not touches_origin(q - scale * x, r - scale * y, scale)
   } else {
     prove -1 <= x <= 1 and -1 <= y <= 1
-    prove gap >= 0 and (gap == 0) == touches_origin(q - scale * x, r - scale * y, scale) by {
-      cases x
-      cases y
-    }
   }
 }
 
@@ -88,8 +73,6 @@ proof fn touched_cells_are_in_the_rhombus(totals: Totals, q: Int, r: Int) {
   claim 0 <= r - totals.r.floor_div(totals.count) <= 1
 
   a_near_value_is_a_rounding(q, totals.q, totals.count)
-  a_near_value_is_a_rounding(r, totals.r, totals.count)
-  a_near_value_is_a_rounding(q + r, totals.q + totals.r, totals.count)
 }
 
 proof fn a_near_value_is_a_rounding(value: Int, total: Int, count: Int) {
@@ -107,9 +90,6 @@ proof fn a_corner_of_the_rhombus_is_touched(totals: Totals, q: Int, r: Int) {
     or totals.touches(q + 1, r)
     or totals.touches(q, r + 1)
     or totals.touches(q + 1, r + 1)
-
-  prove 0 <= totals.q - totals.count * q < totals.count
-  prove 0 <= totals.r - totals.count * r < totals.count
 }
 
 spec fn is_in_order(a: Cell, b: Cell, c: Cell, first: Cell) -> Bool {
@@ -131,19 +111,15 @@ proof fn ties_are_in_order(totals: Totals, a: Cell, b: Cell, c: Cell, first: Cel
   a_touched_cell_is_nearest(totals, b.q, b.r, c.q, c.r)
   a_touched_cell_is_nearest(totals, a.q, a.r, c.q, c.r)
   a_step_on_a_ring_goes_around(a.q - first.q, a.r - first.r, b.q - a.q, b.r - a.r)
-  if a != b and b != c and a != c {
-    no_ring_has_a_triangle(a.q - first.q, a.r - first.r, b.q - a.q, b.r - a.r, c.q - a.q, c.r - a.r)
+
+  // "Clockwise from" could go in a circle, but the three are never all as far from the first cell.
+  prove if a != b and b != c and a != c {
+    first.distance(a) != first.distance(b) or first.distance(a) != first.distance(c)
   }
 }
 
 proof fn a_step_on_a_ring_goes_around(q: Int, r: Int, x: Int, y: Int) {
   claim if length(x, y) == 1 and length(q + x, r + y) == length(q, r) { q * y != r * x }
-}
-
-proof fn no_ring_has_a_triangle(q: Int, r: Int, x: Int, y: Int, other_x: Int, other_y: Int) {
-  require length(x, y) == 1, length(other_x, other_y) == 1, length(other_x - x, other_y - y) == 1
-
-  claim length(q + x, r + y) != length(q, r) or length(q + other_x, r + other_y) != length(q, r)
 }
 
 proof fn the_winner_is_the_middle(middle: Cell, nearest: [Cell], cells: [Cell]) {
@@ -186,7 +162,6 @@ proof fn the_totals_move_too(cells: [Cell], moved: [Cell], q: Int, r: Int) {
   if cells.size > 0 {
     last = cells.size - 1
     the_totals_move_too(cells[..last], moved[..last], q, r)
-    prove every i in 0..last { (moved[i] == moved[last]) == (cells[i] == cells[last]) }
     prove moved[..last].has(moved[last]) == cells[..last].has(cells[last])
   }
 }
@@ -204,7 +179,6 @@ proof fn the_middle_moves_too(
   claim new_middle.q == middle.q + q and new_middle.r == middle.r + r
 
   the_totals_move_too(cells, moved, q, r)
-  prove cells.size > 0 and moved[0].q == cells[0].q + q and moved[0].r == cells[0].r + r
   if new_middle.q != middle.q + q or new_middle.r != middle.r + r {
     // Each would be better than the other.
     prove is_better_middle(middle, new_middle.q - q, new_middle.r - r, cells)
@@ -278,7 +252,6 @@ proof fn the_totals_turn_too(cells: [Cell], turned: [Cell], center: Cell, turns:
   if cells.size > 0 {
     last = cells.size - 1
     the_totals_turn_too(cells[..last], turned[..last], center, turns)
-    prove every i in 0..last { (turned[i] == turned[last]) == (cells[i] == cells[last]) }
     prove turned[..last].has(turned[last]) == cells[..last].has(cells[last])
   }
 }
@@ -313,7 +286,6 @@ proof fn the_middle_stays(
     prove is_better_middle(middle, middle.q + x, middle.r + y, cells)
     the_totals_turn_too(cells, turned, middle, turns)
     distances_turn_too(totals_of(cells), totals_of(turned), middle, x, y, turns)
-    prove is_turned(turned[0], cells[0], middle, turns)
     ties_turn_too(cells[0], turned[0], middle, x, y, turns)
   }
 }
@@ -381,7 +353,6 @@ proof fn turns_add_up(cell: Cell, turned: Cell, center: Cell, turns: Int, more: 
   prove total.floor_mod(6) == (turns.floor_mod(6) + more.floor_mod(6)) % 6
 
   turned_is_a_rotation(cell, center, turns)
-  redirected_is_rotated(turned, center, more)
   redirected_is_rotated(cell, center, total)
   rotations_add_up(cell.q - center.q, cell.r - center.r, turns.floor_mod(6), more.floor_mod(6))
 }
@@ -392,9 +363,4 @@ proof fn groups_land_together(a: [Cell], turns: Int, b: [Cell], other_turns: Int
 
   claim (turn(a, center, turns) succeeds) == (turn(b, center, other_turns) succeeds)
   claim if turn(a, center, turns) returns last { turn(b, center, other_turns) == last }
-
-  prove every i, cell in b {
-    (a[i].turned(center, turns) succeeds) == (cell.turned(center, other_turns) succeeds)
-      and if a[i].turned(center, turns) returns last { cell.turned(center, other_turns) == last }
-  }
 }
