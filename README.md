@@ -131,9 +131,9 @@ These hold for every cell on the grid.
 - A trip through row numbering and back restores a cell, and no two offsets name the same cell.
 - A line has one more cell than its distance, starts and ends where it should, and each cell is a neighbor of the last. Each is the cell that's nearest to its point on the straight line, by the rule for ties, so a line is the same from either end.
 - A ring, a range or an intersection lists each of its cells once, and no others. `is_empty` is exact.
-- Every call ends, and nothing overflows or panics, short of running out of memory.
+- Every call ends, no integer overflows, and nothing panics, short of running out of memory or one of the caller's mistakes that are checked at run time.
 
-These hold for `turn_in_place`, for any list of cells, anywhere on the grid.
+These hold for `turn_in_place`, for any list of cells, anywhere on the grid. The last two need the piece's cells to stay in the same order, since a tie goes by the first.
 - It turns the group as `turn` does, about its middle, and fails just when a cell would land off the grid. An empty group gives an empty group.
 - No cell is nearer than the middle to the average of the group's distinct cells, and one that's as near has lost by the rule for ties.
 - Moving a piece and then turning it gives the same cells as turning it and then moving it, so long as it stays on the grid.
@@ -144,24 +144,26 @@ These hold for what `outlines` returns, for any list of cells.
 - Taken as a polygon with its holes, an outline encloses the centers of its group's cells, and of no others. So each of the given cells is in exactly one outline, and any other cell is in none.
 - Each border starts at its first corner in order of r and then q. Outlines, and the holes of each, are in the order of those corners, and `outer` is the border that has the group's first corner.
 
-These hold for `cover`, for any shape. Which cells are in its lists is only tested.
+These hold for `cover`, for any shape. That it accepts the shapes that it should, and which cells are in its lists, are only tested.
 - Each list is in order, with no repeats. Whole cells are centered, centered cells are reached, and no more are reached than the caller allowed.
-- A position that isn't finite and within 10^14 cell sizes of zero makes it fail with `OffGrid`, however many cells the shape reaches.
+- It fails with `OffGrid` if a position's x or y isn't finite or is more than 10^14 cell sizes from zero, however many cells the shape reaches.
 
-These hold for positions. The prover can't follow very large floats, so some stop short of the limits above.
-- A size that isn't at least 10^-300, or an origin that isn't finite and within 10^14 cell sizes of zero, is refused. Any other layout is accepted if its size is at most 10^40, and its origin's x and y are within ±10^55.
+These hold for layouts and positions. The prover can't follow very large or very small floats, so some stop short of the limits above.
+- A layout is refused if its size is below 10^-300, or if its origin's x or y isn't finite or is more than 10^14 cell sizes from zero. Any other layout with a size of up to 10^40 is accepted.
 - `cell_at` fails for a position whose x or y is more than 10^14 cell sizes from zero.
-- For sizes from 10^-30 to 10^30, with any origin that's accepted, a cell's center leads back to it if it's within that limit, and fails otherwise. It's always within the limit if q and r are within ±10^13 and the origin is within 10^13 cell sizes of (0, 0).
-- For those sizes, `cell_at` succeeds for every position within the limit. The position is in the hexagon around that cell's center, or at most three quarters of the size beyond its sides. That's three millionths while the position and the origin are within 10^8 cell sizes of (0, 0).
-- For those sizes, a corner's position goes to the cell that wins the tie there, while q and r are within ±10^7 and the origin is within 10^7 cell sizes of (0, 0).
-- In exact arithmetic, the last step of `cell_at` picks the nearest center, and settles every tie by the one rule.
+
+These hold for `cell_at`, in any layout whose size is from 10^-30 to 10^30.
+- Every position within the limit gets a cell.
+- The position is in that cell's hexagon, or at most three millionths of the size beyond its sides, if it and the origin are within 10^8 cell sizes of (0, 0). Further out, the proof allows three quarters of the size, which doesn't rule out a neighbor of the right cell.
+- A cell's center leads back to it if the center is within the limit, and the call fails otherwise. It's always within the limit if q and r are within ±10^13 and the origin is within 10^13 cell sizes of (0, 0).
+- A corner's position goes to the cell that wins the tie there, if q and r are within ±10^7 and the origin is within 10^7 cell sizes of (0, 0). For other ties, the rule is proved only for the last step of `cell_at`, and only as if nothing were rounded.
 
 ## What's only tested
-- That ties go the same way in floating point along a side, and at corners out to the limit, and that only a position within the stated margin of a border counts as on it.
+- That `cell_at` settles ties by the rule along a side, and at corners out to the limit, and that only a position within the stated margin of a border counts as on it.
 - That a position is at most 0.3 of the size outside its cell, where the proof only gives three quarters.
 - Positions and centers at other sizes, from 10^-300 to the largest.
 - That a layout is refused as too large just when one of its corners would have no finite position.
-- Where things are on the screen: the positions of centers and corners, that directions are numbered clockwise, that a tie for a group's middle goes clockwise too, and that each stagger pushes the rows or columns that it names.
+- Where things are on the screen: the positions of centers and corners, that directions are numbered clockwise, that the cell that wins a tie on a border is the lowest and then the one on the right, that a tie for a group's middle goes clockwise, and that each stagger pushes the rows or columns that it names.
 - That `outer` by itself goes clockwise and each hole counterclockwise, and that the order of the cells and any repeats make no difference. Outlines are compared with a model that treats them as polygons.
 - That `cover` lists the right cells, settles ties as above, and accepts every shape that's within the limits. It's compared with a model that looks at every cell, at all sizes and out to the limit.
 - That the cell of any position in a shape or on an edge is reached, that pieces share out the centered cells, that the outlines of a set of cells cover just that set, and that the order and direction of borders make no difference.
