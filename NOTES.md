@@ -20,6 +20,7 @@ None.
 14. A group that's turned in place turns about its middle. No cell is nearer than that to the average of the group's centers, anywhere on the grid. A cell that's listed more than once counts once.
 15. A piece turns in place the same way wherever it stands: moving it and then turning it gives the same cells as turning it and then moving it, so long as it stays on the grid.
 16. Turning a piece in place doesn't change its middle, even in a tie. So rule 2 holds when the six turns are made one at a time, and a turn back undoes a turn.
+17. Apart from a ring that leaves the grid, a line, a ring or a range is refused just when it has more cells than are allowed. Otherwise it's listed in full. A refusal comes at once, and spends no memory on cells.
 
 ## Other rules
 - A layout is refused if its size isn't above zero, if its origin isn't finite, or if the two are so large that a far cell would have a corner with no finite position. Failing those, it's refused if its size is below 10^-300, and then if its origin's x or y is more than 10^14 cell sizes from zero. Every other layout is accepted.
@@ -34,6 +35,7 @@ None.
 - Outlines don't depend on the order of the cells, or on repeats. Each border starts at its first corner in order of r and then q, and doesn't repeat it at the end. Outlines and holes are in the order of those corners.
 - An island in a hole has an outline of its own.
 - A border with one position is an edge of no length. It reaches that position's cell, and cuts the cell if it's inside it.
-- If the caller allows a negative number of cells, every shape reaches too many.
+- If the caller allows a negative number of cells, every line, ring, range and shape has too many, even an empty one.
+- `TooManyCells` has the same message for a line, a ring or a range as for a shape.
 - A center on an edge that's almost upright, but not quite, may count as on either side of it, so that rule 10 holds where two such edges have a sliver between them. README.md says how steep the edge has to be.
 - An edge in direction 1 that only grazes a cell's corner reaches that cell, whichever cell owns the corner. In a flat layout, that's an upright edge at a cell's left or right tip. Rule 9 needs many such cells, and they're all listed, so that rounding doesn't choose among them.

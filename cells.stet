@@ -20,6 +20,16 @@ OffGrid is Shown {
   }
 }
 
+// The most cells that a line, a ring or a range may list, unless its caller gives another number.
+pub const default_max_cells = 10_000_000
+
+// The failure for a line, a ring, a range or a shape that has more cells than its caller allows.
+pub data TooManyCells { max_cells: Int }
+
+TooManyCells is Shown {
+  fn text(self) -> Text { "the shape reaches more cells than the {@max_cells} allowed" }
+}
+
 // One of a cell's six sides, numbered clockwise. Direction 0 is to the right if points face up, and
 // to the lower right if flat sides do.
 pub type Direction = Int where 0 <= it <= 5

@@ -13,13 +13,6 @@ pub data Cover {
   whole: List<Cell>,
 }
 
-// The failure for a shape that reaches more cells than its caller allows.
-pub data TooManyCells { max_cells: Int }
-
-TooManyCells is Shown {
-  fn text(self) -> Text { "the shape reaches more cells than the {@max_cells} allowed" }
-}
-
 // Lists the cells that the shape covers. It fails with OffGrid if `cell_at` would for any of the
 // shape's positions, and otherwise with TooManyCells if the shape reaches more than `max_cells`.
 pub fn Layout.cover(self, shape: Shape, max_cells: Int) -> Cover fails OffGrid | TooManyCells {

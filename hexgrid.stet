@@ -5,6 +5,7 @@
 pub module
 
 import big { Integer }
+import cost
 import vectors { Vec2 }
 
 must not panic

@@ -3,11 +3,21 @@ part of hexgrid
 
 // Lists the cells on the straight line from this one to `end`, including both. They're the owners
 // of evenly spaced points, with the same rule for ties as in `Layout.cell_at`. So a line has the
-// same cells from either end, and the same shape wherever it is.
-pub fn Cell.line_to(self, end: Cell) -> List<Cell> {
-  claim result.size == @distance(end) + 1 and result.first() == self and result.last() == end
-  claim every i in 1..result.size { result[i - 1].distance(result[i]) == 1 }
-  claim if self != end {
+// same cells from either end, and the same shape wherever it is. It fails if there are more than
+// `max_cells`.
+pub fn Cell.line_to(self, end: Cell, max_cells: Int = default_max_cells) -> List<Cell>
+    fails TooManyCells {
+  claim fails == (@distance(end) + 1 > max_cells)
+  claim if fails { cost.steps() == 0 and cost.memory() == 0 }
+  claim if succeeds {
+    result.size == @distance(end) + 1 and result.first() == self and result.last() == end
+  }
+
+  claim if succeeds {
+    every i in 1..result.size { result[i - 1].distance(result[i]) == 1 }
+  }
+
+  claim if succeeds and self != end {
     every i, cell in result { is_on_line(cell, self, end, i) }
   }
 

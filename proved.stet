@@ -47,11 +47,13 @@ pub proof fn every_corner_has_a_cell(corner: Corner) {
   }
 }
 
-pub proof fn a_line_is_the_same_from_either_end(a: Cell, b: Cell) {
-  claim b.line_to(a) == a.line_to(b).reversed()
+pub proof fn a_line_is_the_same_from_either_end(a: Cell, b: Cell, max_cells: Int) {
+  claim if a.line_to(b, max_cells) returns line { b.line_to(a, max_cells) == line.reversed() }
 
-  (forward, back, steps) = (a.line_to(b), b.line_to(a), a.distance(b))
-  if a != b {
+  steps = a.distance(b)
+  if 0 < steps < max_cells {
+    (forward, back) = (a.line_to(b, max_cells), b.line_to(a, max_cells))
+
     // The two cells own the same point, and no point has two owners.
     prove every i, cell in back { cell == forward[steps - i] } by {
       (q, r) = (b.q * steps + (a.q - b.q) * i, b.r * steps + (a.r - b.r) * i)

@@ -35,10 +35,18 @@ pub fn Range.is_empty(self) -> Bool {
   @first() is none
 }
 
-// Lists the cells in order of r, and then of q.
-pub fn Range.cells(self) -> List<Cell> {
-  claim every cell: Cell { result.has(cell) == @has(cell) }
-  claim every i in 1..result.size { comes_before(result[i - 1], result[i]) }
+// Lists the cells in order of r, and then of q. It fails if there are more than `max_cells`.
+pub fn Range.cells(self, max_cells: Int = default_max_cells) -> List<Cell> fails TooManyCells {
+  claim fails == (@cell_count() > max_cells)
+  claim if fails { cost.steps() == 0 and cost.memory() == 0 }
+  claim if succeeds { result.size == @cell_count() }
+  claim if succeeds {
+    every cell: Cell { result.has(cell) == @has(cell) }
+  }
+
+  claim if succeeds {
+    every i in 1..result.size { comes_before(result[i - 1], result[i]) }
+  }
 
   var cells = List<Cell>()
   first = @first() else return cells
@@ -77,3 +85,14 @@ fn Span.overlap(self, other: Span) -> Span {
 }
 
 pub spec fn comes_before(a: Cell, b: Cell) -> Bool { a.r < b.r or (a.r == b.r and a.q < b.q) }
+
+// How many cells a range has, counted one by one.
+pub spec fn Range.cell_count(self) -> Int { @count_above(@r.high + 1) }
+
+spec fn Range.count_above(self, row: Int) -> Int {
+  range_list(@r.low, row).sum(r => @count_in_row(r))
+}
+
+spec fn Range.count_in_row(self, r: Int) -> Int {
+  range_list(@q.low, @q.high + 1).count(q => @s.low <= -q - r <= @s.high)
+}

@@ -27,7 +27,8 @@ test "an intersection has the cells that are in reach of every center" (
     center = Cell(q, r)
     shared = shared.intersection(center.range(radius))
     expected.retain(cell => center.distance(cell) <= radius)
-    expect shared.cells() == expected
+    expect shared.cells(each(default_max_cells, expected.size)) == expected
+    expect shared.cells(expected.size - 1) fails TooManyCells { .. }
     expect shared.is_empty() == expected.is_empty()
   }
 }
@@ -46,4 +47,37 @@ test "huge ranges that barely touch, or barely miss, are listed at once" {
 
 test "a range at the grid's edge has the cells that exist" {
   expect Cell(grid_radius, 0).range(1).cells().size == 4
+}
+
+test "a range is listed with just as many cells as it has on the grid, and no fewer" {
+  (center, size) = each((Cell(0, 0), 19), (Cell(grid_radius, 0), 9))
+  expect center.range(2).cells(max_cells: size).size == size
+  expect center.range(2).cells(max_cells: size - 1) fails TooManyCells { .. }
+}
+
+test "a range of more than ten million cells is refused, if no number is given" {
+  range = Cell(0, 0).range(each(1826, 50_000_000_000_000))
+  expect range.cells() fails TooManyCells { max_cells: 10_000_000 }
+}
+
+test "the whole grid has more cells than a caller can allow" {
+  range = Cell(0, 0).range(each(grid_radius, Int.max_value()))
+  expect range.cells(Int.max_value()) fails TooManyCells { .. }
+}
+
+test "only the cells that huge ranges share count against their intersection" {
+  far = 50_000_000_000_000
+  patch = Cell(-far, 0).range(far).intersection(Cell(far - 1, 0).range(far))
+  expect patch.cells(max_cells: 4) == [Cell(0, -1), Cell(-1, 0), Cell(0, 0), Cell(-1, 1)]
+  expect patch.cells(max_cells: 3) fails TooManyCells { max_cells: 3 }
+
+  // This has one cell more than `far`, each in a row of its own.
+  strip = Cell(0, 0).range(far).intersection(Cell(2 * far, -far).range(far))
+  expect strip.cells(max_cells: far) fails TooManyCells { .. }
+}
+
+test "an empty intersection needs no cells to be allowed, but a negative number refuses it" {
+  shared = Cell(0, 0).range(1).intersection(Cell(5, 0).range(1))
+  expect shared.cells(max_cells: 0) == []
+  expect shared.cells(max_cells: -1) fails TooManyCells { max_cells: -1 }
 }

@@ -2,9 +2,15 @@
 part of hexgrid
 
 // Lists the cells that are exactly `radius` steps away. It starts with the one that lies straight
-// in direction 0, and goes clockwise. A ring of radius 0 is the cell itself.
-pub fn Cell.ring(self, radius: Radius) -> List<Cell> fails OffGrid {
-  claim fails == (length(@q, @r) + radius > grid_radius)
+// in direction 0, and goes clockwise. A ring of radius 0 is the cell itself. It fails with OffGrid
+// if the ring leaves the grid, and otherwise with TooManyCells if it has more than `max_cells`.
+pub fn Cell.ring(self, radius: Radius, max_cells: Int = default_max_cells) -> List<Cell>
+    fails OffGrid | TooManyCells {
+  spec leaves_grid = length(@q, @r) + radius > grid_radius
+
+  claim (fails OffGrid) == leaves_grid
+  claim (fails TooManyCells) == (not leaves_grid and max(1, 6 * radius) > max_cells)
+  claim if fails { cost.steps() == 0 and cost.memory() == 0 }
   claim if succeeds { result.size == max(1, 6 * radius) }
   claim if succeeds {
     every cell: Cell { result.has(cell) == (@distance(cell) == radius) }

@@ -18,3 +18,18 @@ test "a ring that would leave the grid fails before it's built" {
   expect Cell(grid_radius - 2, 0).ring(3) fails OffGrid {}
   expect Cell(0, 1).ring(each(grid_radius, Int.max_value())) fails OffGrid {}
 }
+
+test "a ring is listed with just as many cells as it has, and no fewer" {
+  (radius, size) = each((2, 12), (0, 1))
+  expect Cell(0, 0).ring(radius, max_cells: size).size == size
+  expect Cell(0, 0).ring(radius, each(size - 1, -1)) fails TooManyCells { .. }
+}
+
+test "a ring of more than ten million cells is refused, if no number is given" {
+  radius = each(1_666_667, 50_000_000_000_000, grid_radius)
+  expect Cell(0, 0).ring(radius) fails TooManyCells { max_cells: 10_000_000 }
+}
+
+test "leaving the grid is reported before too many cells" {
+  expect Cell(0, 1).ring(grid_radius, each(-1, 0, Int.max_value())) fails OffGrid {}
+}

@@ -20,6 +20,7 @@ fn main() {
   check("range", () => center.range(radius).cells().size == 3 * radius * (radius + 1) + 1)
   check("ring", () => center.ring(166_667).size == 1_000_002)
   check("line", () => center.line_to(center.plus(Cell(1_000_000, -314_159))).size == 1_000_001)
+  check_default_limit()
   check("turn", () => hexgrid.turn(hexgrid.turn(cells, center, 2), center, 4) == cells)
   check("turn in place", () => hexgrid.turn_in_place(cells, 1) == hexgrid.turn(cells, center, 1))
   check("turn in place, at the grid's edge", () => {
@@ -47,6 +48,15 @@ fn main() {
   })
 
   check_shapes(layout, cells)
+}
+
+// The longest lists that need no number, and one that does.
+fn check_default_limit() {
+  home = Cell(0, 0)
+  check("longest line", () => home.line_to(Cell(9_999_999, 0)).size == 10_000_000)
+  check("longer line", () => home.line_to(Cell(10_000_000, 0), 10_000_001).size == 10_000_001)
+  check("largest ring", () => home.ring(1_666_666).size == 9_999_996)
+  check("largest range", () => home.range(1825).cells().size == 9_997_351)
 }
 
 fn check_shapes(layout: Layout, cells: [Cell]) {
