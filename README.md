@@ -36,9 +36,9 @@ demo/main.stet prints a density chart as an SVG picture. Build it with `stet bui
 | `hexgrid.turn_in_place(cells, turns)` | A group, turned in the same way about its own middle. |
 | `cell.mirrored(center, axis)`, `hexgrid.mirror(cells, center, axis)` | A cell or a group, reflected in `:through_side(n)` or `:through_corner(n)`. |
 | `cell.to_offset(stagger)`, `Cell.from_offset(offset, stagger)` | A column and a row, and back. The stagger is `:odd_rows` or `:even_rows` for a pointy layout, and `:odd_columns` or `:even_columns` for a flat one. |
-| `a.line_to(b)` | The cells from `a` to `b`, including both. |
-| `cell.ring(radius)` | The cells at that distance, clockwise from direction 0. |
-| `cell.range(radius)` | The cells within that distance, as a Range with `has`, `intersection`, `is_empty` and `cells`. Only `cells` costs more for a larger range. |
+| `a.line_to(b, max_cells)` | The cells from `a` to `b`, including both. `max_cells` is optional here and in the next two rows: see [Long lists](#long-lists). |
+| `cell.ring(radius, max_cells)` | The cells at that distance, clockwise from direction 0. |
+| `cell.range(radius)` | The cells within that distance, as a Range with `has`, `intersection`, `is_empty` and `cells(max_cells)`. Only `cells` can fail, or costs more for a larger range. |
 | `hexgrid.outlines(cells)` | For each connected group, its `outer` corners clockwise and its `holes` counterclockwise. |
 | `cell.corner(n)`, `cell.corners()` | Exact corners, which are equal for the cells that share them. |
 | `Layout(orientation, size, origin)` | A grid in the plane, `:pointy` or `:flat` on top. `size` runs from a cell's center to a corner, and `origin` is the center of cell (0, 0). |
@@ -46,6 +46,27 @@ demo/main.stet prints a density chart as an SVG picture. Build it with `stet bui
 | `layout.center(cell)`, `layout.position(corner)`, `layout.hexagon(cell)` | Positions to draw at. |
 | `Shape { borders }`, `Shape.rectangle(a, b)` | A shape in the plane, from lists of positions, or upright from two opposite corners. |
 | `layout.cover(shape, max_cells)` | The shape's `reached`, `centered` and `whole` cells. |
+
+## Long lists
+```stet
+import local/hexgrid { Cell, TooManyCells }
+
+fn main() {
+  archer = Cell(0, 0)
+  Console.print("{archer.range(2000).cells(max_cells: 20_000_000).size}")  // 12006001
+
+  path = archer.line_to(Cell(50_000_000_000_000, 0)) catch TooManyCells(_) {
+    Console.print("That's too far.")  // That's too far.
+    return
+  }
+
+  Console.print("{path.size} cells")
+}
+```
+
+A line, a ring or a range, including an intersection, fails with `TooManyCells` if it has more than **10,000,000 cells**, which is `hexgrid.default_max_cells`. To raise or lower that limit, pass `max_cells` to `line_to`, `ring` or `cells`. Exactly that many cells are accepted, and a negative number refuses every list, even an empty one.
+
+Only the cells that would be listed count, so a small intersection of huge ranges is accepted, and a range isn't charged for what's beyond the grid's edge. A ring that leaves the grid fails with `OffGrid`, whatever is allowed. A refusal comes at once, and spends no memory on cells.
 
 ## Turning in place
 ```stet
@@ -121,7 +142,7 @@ A center that's on a shape's edge, or at its end, counts as if it had moved a ha
 - Positions are F64s, which get coarser away from the point (0, 0). So `cell_at` fails with `OffGrid` if a position isn't finite, or if its x or y is more than 10^14 cell sizes from zero.
 - A layout is refused with `:size_too_small` if its size is below 10^-300, and with `:origin_too_far` if its origin's x or y is more than 10^14 cell sizes from zero. A value that's exactly at a limit is accepted.
 - Within these limits, a position gets its nearest cell, apart from the margin for ties. **At worst, it's 0.3 of the cell size outside the cell that it's given.** A cell's center leads back to that cell, unless the center is beyond the limit, where the call fails.
-- Lists are built whole, and one that doesn't fit in memory ends the program. So check a distance or a radius that comes from outside before you list its cells. A million cells take about 10 ms to list, and about 100 ms to turn in place. Outlining them takes about half a second if they're solid, and about four seconds and 700 MB if none touch.
+- Lists are built whole, and one that's allowed but doesn't fit in memory ends the program. So raise `max_cells` only as far as there's room. A line, a ring or a range takes 16 bytes a cell, and a ring may need three times that while it grows. A million cells take about 10 ms to list, and about 100 ms to turn in place. Outlining them takes about half a second if they're solid, and about four seconds and 700 MB if none touch.
 - `cover` takes time and memory by the edges and the cells that they cross or enclose, and never by the space between borders. A coastline of 100,000 edges around a million cells takes about a third of a second, and two seconds if each edge crosses a hundred cells. A refusal costs about as much as the largest shape that's allowed, or less. So take `max_cells` from what fits in memory, at about 100 bytes a cell.
 
 ## What's proved
@@ -131,6 +152,7 @@ These hold for every cell on the grid.
 - A trip through row numbering and back restores a cell, and no two offsets name the same cell.
 - A line has one more cell than its distance, starts and ends where it should, and each cell is a neighbor of the last. Each is the cell that's nearest to its point on the straight line, by the rule for ties, so a line is the same from either end.
 - A ring, a range or an intersection lists each of its cells once, and no others. `is_empty` is exact.
+- A ring fails with `OffGrid` just when it leaves the grid. Apart from that, a line, a ring, a range or an intersection fails just when it has more cells than `max_cells`. A refusal runs no loop and takes no memory, by Stet's model of costs. That the limit is 10,000,000 if none is given is only tested.
 - Every call ends, no integer overflows, and nothing panics, short of running out of memory or one of the caller's mistakes that are checked at run time.
 
 These hold for `turn_in_place`, for any list of cells, anywhere on the grid. The last two need the piece's cells to stay in the same order, since a tie goes by the first.

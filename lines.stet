@@ -21,6 +21,7 @@ pub fn Cell.line_to(self, end: Cell, max_cells: Int = default_max_cells) -> List
     every i, cell in result { is_on_line(cell, self, end, i) }
   }
 
+  if @distance(end) + 1 > max_cells { fail TooManyCells { max_cells } }
   if self == end { return [self] }
   cells = List.filled_by(@distance(end) + 1, i => cell_on_line(self, end, i))
 

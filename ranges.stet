@@ -48,10 +48,20 @@ pub fn Range.cells(self, max_cells: Int = default_max_cells) -> List<Cell> fails
     every i in 1..result.size { comes_before(result[i - 1], result[i]) }
   }
 
+  proof an_empty_range_counts_nothing(self)
+  size = @size()
+  if size > max_cells { fail TooManyCells { max_cells } }
+
   var cells = List<Cell>()
+  cells.reserve(Int(size))
   first = @first() else return cells
+  proof empty_rows_add_nothing(self, @r.low, first.r)
   for r in first.r..min(@r.high, -@q.low - @s.low) + 1 {
+    invariant cells.size == @count_above(r)
+
+    proof each_row_adds_its_run(self, r)
     for q in max(@q.low, -r - @s.high)..min(@q.high, -r - @s.low) + 1 {
+      invariant cells.size == @count_above(r) + q - max(@q.low, -r - @s.high)
       invariant every cell: Cell {
         cells.has(cell) == (@has(cell) and (cell.r < r or (cell.r == r and cell.q < q)))
       }
@@ -60,7 +70,34 @@ pub fn Range.cells(self, max_cells: Int = default_max_cells) -> List<Cell> fails
     }
   }
 
+  proof empty_rows_add_nothing(self, min(@r.high, -@q.low - @s.low) + 1, @r.high + 1)
   cells
+}
+
+// Counts the cells without visiting them. The whole grid has too many for an Int.
+fn Range.size(self) -> i128 {
+  claim result == @cell_count()
+
+  proof an_empty_range_counts_nothing(self)
+  if @is_empty() { return 0 }
+  proof triangles_count_the_rows(self, @r.high + 1)
+  @size_from(@s.low) - @size_from(@s.high + 1)
+}
+
+// How many cells there would be if s only had to be at least `s_low`. With just the low ends of
+// the three spans, they form a triangle. The high ends of q and r each cut a smaller triangle off
+// that, and what both cut off is a triangle too.
+fn Range.size_from(self, s_low: Int) -> i128 {
+  require -grid_radius <= s_low <= grid_radius + 1
+
+  side = 1 - @q.low - @r.low - s_low
+  (across, down) = (@q.high + 1 - @q.low, @r.high + 1 - @r.low)
+  triangle(side) - triangle(side - across) - triangle(side - down) + triangle(side - across - down)
+}
+
+// The number of cells in a triangle with this many along each side.
+fn triangle(side: Int) -> i128 {
+  if side <= 0 { 0 } else { i128(side) * (side + 1) / 2 }
 }
 
 fn Range.first(self) -> Cell? {

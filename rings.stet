@@ -21,6 +21,7 @@ pub fn Cell.ring(self, radius: Radius, max_cells: Int = default_max_cells) -> Li
   }
 
   if radius > grid_radius - @distance(Cell { q: 0, r: 0 }) { fail OffGrid {} }
+  if max(1, 6 * radius) > max_cells { fail TooManyCells { max_cells } }
   if radius == 0 { return [self] }
 
   var cells = List<Cell>()
