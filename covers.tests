@@ -282,3 +282,31 @@ test "a shape is accepted with just as many cells as it reaches, and no fewer" (
     expect layout.cover(shape, cover.reached.size - 1) fails TooManyCells { .. }
   }
 }
+
+test "a triangle with an edge that's level but for a few of the smallest F64s" {
+  (size, height, rise) = each(
+    (1.0, 0.9999995, 0.0),
+    (1.0, 0.9999995, 1e-323),
+    (1.0, 0.9999995, -1e-323),
+    (1e20, 9.999995e19, 1e-303),
+  )
+
+  layout = Layout(:pointy, size, point(0.0, height))
+  shape = polygon([(0.0, 0.0), (10.0 * size, rise), (10.0 * size, 10.0 * size)])
+  cover = layout.cover(shape, each(34, 1000))
+  expect (cover.reached.size, cover.centered.size, cover.whole.size) == (34, 18, 7)
+  expect layout.cover(shape, 33) fails TooManyCells { max_cells: 33 }
+}
+
+test "an edge that's level but for a few of the smallest F64s has the cells of a level one" {
+  layout = Layout(:pointy, 1.0, point(0.0, each(0.9999995, 0.5000005, -0.9999995)))
+  expect layout.cover(polygon([(0.0, 0.0), (10.0, each(1e-323, -1e-323))]), 1000)
+    == layout.cover(polygon([(0.0, 0.0), (10.0, 0.0)]), 1000)
+}
+
+test "such an edge reaches the row whose tips it touches, and the row that it runs through" {
+  layout = Layout(:pointy, 1.0, point(0.0, 0.9999995))
+  reached = List.filled_by(6, i => Cell(i + 1, -1)) + List.filled_by(6, i => Cell(i, 0))
+  expect layout.cover(polygon([(0.0, 0.0), (10.0, 1e-323)]), 1000)
+    == Cover { reached, centered: [], whole: [] }
+}
