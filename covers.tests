@@ -171,32 +171,69 @@ fn distance_to_edge(layout: Layout, position: Point, a: Point, b: Point) -> F64 
   (from + way * share).length()
 }
 
+// Compares the lists with a model that looks at every cell, for a shape that's near `middle`.
+fn expect_right_cover(layout: Layout, shape: Shape, middle: Point) {
+  (cover, edges) = (layout.cover(shape, 1000), ends_of(shape))
+  (board, margin) = (layout.cell_at(middle).range(6).cells(), tie_margin(layout, middle))
+  for list in [cover.reached, cover.centered, cover.whole] {
+    expect list == board.filter(cell => list.has(cell))
+  }
+
+  for cell in board {
+    (center, is_centered) = (layout.center(cell), cover.centered.has(cell))
+    expect is_centered == is_in_shape(layout, shape, center)
+      or edges.any(((a, b)) => distance_to_edge(layout, center, a, b) <= margin)
+
+    if edges.any(((a, b)) => meets(layout, a, b, cell, -margin)) {
+      expect cover.reached.has(cell) and not cover.whole.has(cell)
+    } else if not edges.any(((a, b)) => meets(layout, a, b, cell, 0.0)) {
+      expect cover.whole.has(cell) == is_centered
+    }
+
+    if not edges.any(((a, b)) => meets(layout, a, b, cell, 1.25 * margin)) {
+      expect cover.reached.has(cell) == is_centered
+    }
+  }
+}
+
 test "in any layout, the lists agree with a model that looks at every cell" (seed: u64) {
   var rng = random.new(seed)
   for layout in accepted_layouts(edit rng).first_items(5) {
     middle = any_middle(edit rng, layout)
     shape = any_shape(edit rng, layout, middle)
-    (cover, edges) = (layout.cover(shape, 1000), ends_of(shape))
-    (board, margin) = (layout.cell_at(middle).range(6).cells(), tie_margin(layout, middle))
-    for list in [cover.reached, cover.centered, cover.whole] {
-      expect list == board.filter(cell => list.has(cell))
+    expect_right_cover(layout, shape, middle)
+  }
+}
+
+// A border around (0, 0), with most of its positions squashed toward one axis or both. Only there
+// can two positions be so close that their gap, or a slope, has few digits or none.
+fn squashed_shape(edit rng: Rng, layout: Layout) -> Shape {
+  halvings = if rng.chance(0.25) { rng.below(1080) } else { rng.between(1072, 1077) }
+  (in_x, in_y) = [(halvings, 0), (0, halvings), (halvings, halvings)][rng.below(3)]
+  border = List.filled_by(rng.between(2, 4), _ => {
+    free = point_near(edit rng, layout, Point.zero(), 4.0)
+    if rng.chance(0.25) { free } else { point(free.x.ldexp(-in_x), free.y.ldexp(-in_y)) }
+  })
+
+  Shape { borders: [border] }
+}
+
+// Rounding does its worst just where the answer changes, which chance would never hit. So this
+// closes in on such a place, until the two origins are as near as F64s get.
+test "a shape gets its cells wherever the origin is, even just where they change" (seed: u64) {
+  var rng = random.new(seed)
+  for any_layout in accepted_layouts(edit rng).first_items(20) {
+    (orientation, size) = (any_layout.orientation, any_layout.size)
+    shape = squashed_shape(edit rng, any_layout)
+    var near = Layout(orientation, size, point_near(edit rng, any_layout, Point.zero(), 2.0))
+    var far = Layout(orientation, size, point_near(edit rng, any_layout, Point.zero(), 2.0))
+    cover = near.cover(shape, 1000)
+    for _ in 0..60 {
+      between = Layout(orientation, size, near.origin + (far.origin - near.origin) / 2.0)
+      if between.cover(shape, 1000) == cover { near = between } else { far = between }
     }
 
-    for cell in board {
-      (center, is_centered) = (layout.center(cell), cover.centered.has(cell))
-      expect is_centered == is_in_shape(layout, shape, center)
-        or edges.any(((a, b)) => distance_to_edge(layout, center, a, b) <= margin)
-
-      if edges.any(((a, b)) => meets(layout, a, b, cell, -margin)) {
-        expect cover.reached.has(cell) and not cover.whole.has(cell)
-      } else if not edges.any(((a, b)) => meets(layout, a, b, cell, 0.0)) {
-        expect cover.whole.has(cell) == is_centered
-      }
-
-      if not edges.any(((a, b)) => meets(layout, a, b, cell, 1.25 * margin)) {
-        expect cover.reached.has(cell) == is_centered
-      }
-    }
+    for layout in [near, far] { expect_right_cover(layout, shape, Point.zero()) }
   }
 }
 
