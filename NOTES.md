@@ -16,7 +16,7 @@ None.
 10. When a shape is cut into pieces that meet corner to corner, each of its centered cells is centered in exactly one piece.
 11. A shape made from the outlines of any set of cells, within the limits, has exactly that set as its centered cells and as its whole cells.
 12. Whole cells are centered, and centered cells are reached. Each list has its cells once, in a range's order, and doesn't depend on the order of the borders, or on where each starts or which way it runs.
-13. A shape with a position that `cell_at` refuses fails in the same way. Failing that, it's refused just when it reaches more cells than the caller allows. Time and memory never go by the empty space between its borders.
+13. A shape with a position that `cell_at` refuses fails in the same way. A shape whose positions all get a cell is never refused as off the grid, and is refused just when it reaches more cells than the caller allows. Time and memory never go by the empty space between its borders.
 14. A group that's turned in place turns about its middle. No cell is nearer than that to the average of the group's centers, anywhere on the grid. A cell that's listed more than once counts once.
 15. A piece turns in place the same way wherever it stands: moving it and then turning it gives the same cells as turning it and then moving it, so long as it stays on the grid.
 16. Turning a piece in place doesn't change its middle, even in a tie. So rule 2 holds when the six turns are made one at a time, and a turn back undoes a turn.

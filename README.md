@@ -187,7 +187,7 @@ These hold for `cell_at`, in any layout whose size is from 10^-30 to 10^30.
 - That a layout is refused as too large just when one of its corners would have no finite position.
 - Where things are on the screen: the positions of centers and corners, that directions are numbered clockwise, that the cell that wins a tie on a border is the lowest and then the one on the right, that a tie for a group's middle goes clockwise, and that each stagger pushes the rows or columns that it names.
 - That `outer` by itself goes clockwise and each hole counterclockwise, and that the order of the cells and any repeats make no difference. Outlines are compared with a model that treats them as polygons.
-- That `cover` lists the right cells, settles ties as above, and accepts every shape that's within the limits. It's compared with a model that looks at every cell, at all sizes and out to the limit.
+- That `cover` lists the right cells, settles ties as above, and accepts every shape that's within the limits. It's compared with a model that looks at every cell, at all sizes and out to the limit, and with edges that are level or upright but for the smallest F64s.
 - That the cell of any position in a shape or on an edge is reached, that pieces share out the centered cells, that the outlines of a set of cells cover just that set, and that the order and direction of borders make no difference.
 
 ## What's checked at run time

@@ -122,13 +122,18 @@ fn widened(from: F64, change: F64, room: F64) -> (F64, F64) {
 // Returns the least and greatest q in a row at which a scaled hexagon meets the segment's line. If
 // that runs along the rows, the bounds on the rows have already said as much.
 fn Segment.bounds_near_line(self, r: F64, scale: F64) -> (F64, F64) {
-  if @travel.r == 0.0 { return (-F64.infinity(), F64.infinity()) }
+  whole_row = (-F64.infinity(), F64.infinity())
+  if @travel.r == 0.0 { return whole_row }
   change = @travel.measures()
   length = max(change[0].abs(), max(change[1].abs(), change[2].abs()))
 
   // Dividing by the rise comes last, since it may be so small that the bounds are infinite.
   (run, rise) = (@travel.q / length, @travel.r / length)
   (middle, half) = ((r - @start.r) * run, (scale / 3.0).copysign(rise))
+
+  // It may even round to 0. A line that's exactly on the row's corners then touches them all, and
+  // its bound would be 0 / 0.
+  if rise == 0.0 and middle.abs() == half.abs() { return whole_row }
   (@start.q + (middle - half) / rise, @start.q + (middle + half) / rise)
 }
 
