@@ -37,5 +37,6 @@ None.
 - A border with one position is an edge of no length. It reaches that position's cell, and cuts the cell if it's inside it.
 - If the caller allows a negative number of cells, every line, ring, range and shape has too many, even an empty one.
 - `TooManyCells` has the same message for a line, a ring or a range as for a shape.
+- A shape is never refused for its number of positions, or for the time that it takes.
 - A center on an edge that's almost upright, but not quite, may count as on either side of it, so that rule 10 holds where two such edges have a sliver between them. README.md says how steep the edge has to be.
 - An edge in direction 1 that only grazes a cell's corner reaches that cell, whichever cell owns the corner. In a flat layout, that's an upright edge at a cell's left or right tip. Rule 9 needs many such cells, and they're all listed, so that rounding doesn't choose among them.

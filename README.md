@@ -116,6 +116,10 @@ Each border is joined by straight edges, and closed back to its first position. 
 
 Each list is in order of r and then q, as a range is. The call fails with `OffGrid` if `cell_at` would for any of the shape's positions. Otherwise it fails with `TooManyCells` if the shape reaches more than `max_cells`.
 
+**`max_cells` doesn't limit the time. A program that takes shapes from outside has to limit their positions too,** counting those of all their borders. Every edge is followed through each cell that it crosses, however many other edges cross that cell. In a pointy layout of size 1, a border of 100,000 positions that goes back and forth between x = 0 and x = 1700, with each y from 0 to 1, reaches just 1,964 cells. It's accepted with 2,000 allowed, and takes over 20 seconds.
+
+To choose a limit, allow **2 microseconds for each position, times `max_cells`**. So 2,000 allowed cells and a budget of one second leave room for 250 positions. That's for a shape that's made to be slow: the slowest that we found took 0.6 to 1.4 µs by that measure, and the border above takes about 0.1 µs. These figures are for a native, optimized build, and `test/large.stet` times both kinds on your machine.
+
 ## Directions and ties
 As on a screen, y grows downward. Directions, sides and corners are numbered clockwise from 0 to 5, and side n runs from corner n to the next.
 
@@ -143,7 +147,7 @@ A center that's on a shape's edge, or at its end, counts as if it had moved a ha
 - A layout is refused with `:size_too_small` if its size is below 10^-300, and with `:origin_too_far` if its origin's x or y is more than 10^14 cell sizes from zero. A value that's exactly at a limit is accepted.
 - Within these limits, a position gets its nearest cell, apart from the margin for ties. **At worst, it's 0.3 of the cell size outside the cell that it's given.** A cell's center leads back to that cell, unless the center is beyond the limit, where the call fails.
 - Lists are built whole, and one that's allowed but doesn't fit in memory ends the program. So raise `max_cells` only as far as there's room. A line, a ring or a range takes 16 bytes a cell, and a ring may need three times that while it grows. A million cells take about 10 ms to list, and about 100 ms to turn in place. Outlining them takes about half a second if they're solid, and about four seconds and 700 MB if none touch.
-- `cover` takes time and memory by the edges and the cells that they cross or enclose, and never by the space between borders. A coastline of 100,000 edges around a million cells takes about a third of a second, and two seconds if each edge crosses a hundred cells. A refusal costs about as much as the largest shape that's allowed, or less. So take `max_cells` from what fits in memory, at about 100 bytes a cell.
+- `cover` takes time and memory by the edges and the cells that they cross or enclose, and never by the space between borders. A coastline of 100,000 edges around a million cells takes about a third of a second, and two seconds if each edge crosses a hundred cells. A refusal costs about as much as the slowest shape with as many positions that's allowed, or less. So take `max_cells` from what fits in memory, at about 100 bytes a cell, and [limit the positions](#shapes) to limit the time.
 
 ## What's proved
 These hold for every cell on the grid.

@@ -48,6 +48,7 @@ fn main() {
   })
 
   check_shapes(layout, cells)
+  check_zigzags()
 }
 
 // The longest lists that need no number, and one that does.
@@ -93,6 +94,19 @@ fn check_shapes(layout: Layout, cells: [Cell]) {
 
     layout.cover(Shape { borders }, specks.size).centered == specks
   })
+}
+
+// Shapes with few cells, whose every edge crosses a whole row of them. README.md's figures for
+// limiting a shape's positions come from these, with more positions.
+fn check_zigzags() {
+  layout = Layout(:pointy, 1.0)
+  var rng = random.new(1)
+  zigzag = List.filled_by(10_000, i => Point { x: F64(i % 2) * 1700.0, y: rng.float() })
+  check("zigzag", () => layout.cover(Shape { borders: [zigzag] }, 2000).reached.size == 1964)
+
+  // At this height, each center is so near to a tie that it takes exact arithmetic.
+  ties = List.filled_by(1000, i => Point { x: F64(i % 2) * 3450.0, y: 9e-7 })
+  check("zigzag of ties", () => layout.cover(Shape { borders: [ties] }, 2000).reached.size == 1993)
 }
 
 // A border of 100,000 edges around about a million cells.
