@@ -48,7 +48,6 @@ pub fn Range.cells(self, max_cells: Int = default_max_cells) -> List<Cell> fails
     every i in 1..result.size { comes_before(result[i - 1], result[i]) }
   }
 
-  proof an_empty_range_counts_nothing(self)
   size = @size()
   if size > max_cells { fail TooManyCells { max_cells } }
 
@@ -70,7 +69,6 @@ pub fn Range.cells(self, max_cells: Int = default_max_cells) -> List<Cell> fails
     }
   }
 
-  proof empty_rows_add_nothing(self, min(@r.high, -@q.low - @s.low) + 1, @r.high + 1)
   cells
 }
 
@@ -78,7 +76,6 @@ pub fn Range.cells(self, max_cells: Int = default_max_cells) -> List<Cell> fails
 fn Range.size(self) -> i128 {
   claim result == @cell_count()
 
-  proof an_empty_range_counts_nothing(self)
   if @is_empty() { return 0 }
   proof triangles_count_the_rows(self, @r.high + 1)
   @size_from(@s.low) - @size_from(@s.high + 1)

@@ -36,14 +36,6 @@ proof fn empty_rows_add_nothing(range: Range, from: Int, to: Int) {
   }
 }
 
-proof fn an_empty_range_counts_nothing(range: Range) {
-  claim if range.first() is none { range.cell_count() == 0 }
-
-  if range.first() is none and range.r.low <= range.r.high {
-    empty_rows_add_nothing(range, range.r.low, range.r.high + 1)
-  }
-}
-
 spec fn triangular(side: Int) -> Int {
   if side <= 0 { 0 } else { side * (side + 1) / 2 }
 }
@@ -52,6 +44,7 @@ proof fn a_triangle_grows_by_its_side(side: Int) {
   claim triangular(side) == triangular(side - 1) + max(side, 0)
 }
 
+// `size_from`, for just the rows above this one.
 spec fn Range.triangles_above(self, row: Int, s_low: Int) -> Int {
   side = 1 - @q.low - @r.low - s_low
   (across, down) = (@q.high + 1 - @q.low, row - @r.low)
@@ -71,6 +64,8 @@ proof fn triangles_count_the_rows(range: Range, row: Int) {
   if row > range.r.low {
     triangles_count_the_rows(range, row - 1)
     each_row_adds_its_run(range, row - 1)
+
+    // One more row changes four of the eight triangles, each by its side.
     a_triangle_grows_by_its_side(2 - row - range.q.low - range.s.low)
     a_triangle_grows_by_its_side(1 - row - range.q.high - range.s.low)
     a_triangle_grows_by_its_side(1 - row - range.q.low - range.s.high)
