@@ -156,7 +156,7 @@ These hold for every cell on the grid.
 - A trip through row numbering and back restores a cell, and no two offsets name the same cell.
 - A line has one more cell than its distance, starts and ends where it should, and each cell is a neighbor of the last. Each is the cell that's nearest to its point on the straight line, by the rule for ties, so a line is the same from either end.
 - A ring, a range or an intersection lists each of its cells once, and no others. `is_empty` is exact.
-- A ring fails with `OffGrid` just when it leaves the grid. Apart from that, a line, a ring, a range or an intersection fails just when it has more cells than `max_cells`. A refusal runs no loop and takes no memory, by Stet's model of costs. That the limit is 10,000,000 if none is given is only tested.
+- A ring fails with `OffGrid` just when it leaves the grid. Apart from that, a line, a ring, a range or an intersection fails just when it has more cells than `max_cells`.
 - Every call ends, no integer overflows, and nothing panics, short of running out of memory or one of the caller's mistakes that are checked at run time.
 
 These hold for `turn_in_place`, for any list of cells, anywhere on the grid. The last two need the piece's cells to stay in the same order, since a tie goes by the first.
@@ -185,6 +185,7 @@ These hold for `cell_at`, in any layout whose size is from 10^-30 to 10^30.
 - A corner's position goes to the cell that wins the tie there, if q and r are within ±10^7 and the origin is within 10^7 cell sizes of (0, 0). For other ties, the rule is proved only for the last step of `cell_at`, and only as if nothing were rounded.
 
 ## What's only tested
+- That a line, a ring or a range is refused at once, with no memory spent on cells, and that its limit is 10,000,000 if none is given.
 - That `cell_at` settles ties by the rule along a side, and at corners out to the limit, and that only a position within the stated margin of a border counts as on it.
 - That a position is at most 0.3 of the size outside its cell, where the proof only gives three quarters.
 - Positions and centers at other sizes, from 10^-300 to the largest.

@@ -5,7 +5,6 @@
 pub module
 
 import big { Integer }
-import cost
 import vectors { Vec2 }
 
 must not panic

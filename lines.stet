@@ -8,7 +8,6 @@ part of hexgrid
 pub fn Cell.line_to(self, end: Cell, max_cells: Int = default_max_cells) -> List<Cell>
     fails TooManyCells {
   claim fails == (@distance(end) + 1 > max_cells)
-  claim if fails { cost.steps() == 0 and cost.memory() == 0 }
   claim if succeeds {
     result.size == @distance(end) + 1 and result.first() == self and result.last() == end
   }

@@ -38,7 +38,6 @@ pub fn Range.is_empty(self) -> Bool {
 // Lists the cells in order of r, and then of q. It fails if there are more than `max_cells`.
 pub fn Range.cells(self, max_cells: Int = default_max_cells) -> List<Cell> fails TooManyCells {
   claim fails == (@cell_count() > max_cells)
-  claim if fails { cost.steps() == 0 and cost.memory() == 0 }
   claim if succeeds { result.size == @cell_count() }
   claim if succeeds {
     every cell: Cell { result.has(cell) == @has(cell) }

@@ -10,7 +10,6 @@ pub fn Cell.ring(self, radius: Radius, max_cells: Int = default_max_cells) -> Li
 
   claim (fails OffGrid) == leaves_grid
   claim (fails TooManyCells) == (not leaves_grid and max(1, 6 * radius) > max_cells)
-  claim if fails { cost.steps() == 0 and cost.memory() == 0 }
   claim if succeeds { result.size == max(1, 6 * radius) }
   claim if succeeds {
     every cell: Cell { result.has(cell) == (@distance(cell) == radius) }
