@@ -68,6 +68,30 @@ test "a border inside another is a hole, whichever way each runs" {
   expect not cover.reached.has(Cell(0, 0))
 }
 
+test "a border inside a hole is an island" {
+  borders = [61.0, 37.0, 12.0].flat_map(half => rectangle(-half, -half, half, half).borders)
+  cover = Layout(:flat, 10.0).cover(Shape { borders }, 1000)
+  expect (cover.reached.size, cover.centered.size, cover.whole.size) == (73, 45, 11)
+  expect cover.whole.has(Cell(0, 0))
+  expect cover.reached.has(Cell(1, 0)) and not cover.centered.has(Cell(1, 0))
+  expect not cover.reached.has(Cell(1, 1))
+}
+
+test "a border that's listed twice encloses nothing, but its edges still reach cells" {
+  border = rectangle(0.0, 0.0, 40.0, 30.0).borders[0]
+  reached = cells_of([(0, 0), (1, 0), (2, 0), (0, 1), (2, 1), (-1, 2), (0, 2), (1, 2)])
+  expect pointy().cover(Shape { borders: [border, border] }, 1000)
+    == Cover { reached, centered: [], whole: [] }
+}
+
+test "a border covers the same cells if it's listed three times, or ends with its first position" {
+  border = rectangle(0.0, 0.0, 40.0, 30.0).borders[0]
+  once = pointy().cover(Shape { borders: [border] }, 1000)
+  expect (once.reached.size, once.centered.size, once.whole.size) == (9, 5, 2)
+  expect pointy().cover(Shape { borders: [border, border, border] }, 1000) == once
+  expect pointy().cover(Shape { borders: [border + [border[0]]] }, 1000) == once
+}
+
 test "a border may cross itself" {
   shape = polygon([(-20.0, -12.0), (20.0, 12.0), (20.0, -12.0), (-20.0, 12.0)])
   expect pointy().cover(shape, 1000).centered == cells_of([(-1, 0), (1, 0)])
@@ -93,6 +117,11 @@ test "a position or a line reaches cells, but has no center in it" {
   reached = cells_of([(0, 0), (1, 0), (2, 0), (0, 1), (1, 1)])
   expect pointy().cover(polygon([(0.0, 7.0), (30.0, 7.0)]), 1000)
     == Cover { reached, centered: [], whole: [] }
+}
+
+test "a rectangle with no width reaches cells, but has no center in it" {
+  expect pointy().cover(rectangle(0.0, 0.0, 0.0, 30.0), 1000)
+    == Cover { reached: cells_of([(0, 0), (0, 1), (-1, 2)]), centered: [], whole: [] }
 }
 
 test "a huge shape is refused at once, even if a great many cells are allowed" {

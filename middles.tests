@@ -56,6 +56,12 @@ test "a tie goes to the cell that's fewest steps from the first" {
   expect middle_of(cells_of([(0, 1), (0, 0), (1, 0)])) == Cell(0, 1)
 }
 
+test "a piece with a three-way tie for its middle turns about its first cell" {
+  piece = cells_of([(0, 0), (1, 0), (0, 1)])
+  expect turn_in_place(piece, 1) == cells_of([(0, 0), (0, 1), (-1, 1)])
+  expect turn_in_place(piece, -1) == cells_of([(0, 0), (1, -1), (1, 0)])
+}
+
 test "if two are as few steps from the first, it goes to the one that's clockwise from the other" {
   first = Cell(4, -9)
   direction = each(0..6)

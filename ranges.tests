@@ -49,6 +49,23 @@ test "a range at the grid's edge has the cells that exist" {
   expect Cell(grid_radius, 0).range(1).cells().size == 4
 }
 
+test "a range on a side of the grid needs only its twelve cells to be allowed" {
+  range = Cell(grid_radius, -5).range(2)
+  cells = range.cells(max_cells: 12)
+  expect cells.size == 12
+  expect cells.first() == Cell(grid_radius, -7) and cells.last() == Cell(grid_radius, -3)
+  expect range.cells(max_cells: 11) fails TooManyCells { max_cells: 11 }
+  expect "{TooManyCells { max_cells: 11 }}" == "the shape reaches more cells than the 11 allowed"
+}
+
+test "a range that's too large to list still says which cells it has" {
+  far = 50_000_000_000_000
+  range = Cell(0, 0).range(far)
+  expect range.cells() fails TooManyCells { .. }
+  expect not range.is_empty()
+  expect range.has(Cell(far, -far)) and not range.has(Cell(far, 1))
+}
+
 test "a range is listed with just as many cells as it has on the grid, and no fewer" {
   (center, size) = each((Cell(0, 0), 19), (Cell(grid_radius, 0), 9))
   expect center.range(2).cells(max_cells: size).size == size

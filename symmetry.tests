@@ -34,6 +34,12 @@ test "a group turns and mirrors as one piece" {
   expect turn([], hook[0], 1).is_empty()
 }
 
+test "a group is mirrored through a corner" {
+  hook = [Cell(1, 1), Cell(2, 1), Cell(3, 1), Cell(3, 2)]
+  expect mirror(hook, Cell(1, 1), :through_corner(2))
+    == [Cell(1, 1), Cell(0, 1), Cell(-1, 1), Cell(-2, 2)]
+}
+
 test "a turn or a reflection that would leave the grid fails" {
   east = Cell(grid_radius, 0)
   west = Cell(-grid_radius, 0)
