@@ -122,11 +122,7 @@ pub proof fn a_position_is_in_its_cell(layout: Layout, position: Point) {
     }
   }
 
-  (toward_0, toward_2) = layout.measures(position)
-  nudge = layout.nudge(position)
-  near_positions_have_small_measures(layout, position)
-  measures_find_a_near_owner(toward_0, toward_2, nudge)
-  a_near_owner_has_the_position(layout, position, cell_with_measures(toward_0, toward_2, nudge))
+  a_position_is_within_the_margin(:near, layout, position)
 }
 
 // The true worst case is under 0.3, which is left to the tests. The prover allows for more rounding
@@ -143,12 +139,7 @@ pub proof fn a_far_position_is_near_its_cell(layout: Layout, position: Point) {
     }
   }
 
-  (toward_0, toward_2) = layout.measures(position)
-  nudge = layout.nudge(position)
-  far_measures_are_bounded(layout, position)
-  the_nudge_is_a_number(layout, position)
-  measures_find_a_near_owner(toward_0, toward_2, nudge)
-  a_near_owner_is_close(layout, position, nudge, cell_with_measures(toward_0, toward_2, nudge))
+  a_position_is_within_the_margin(:far, layout, position)
 }
 
 pub proof fn a_center_leads_back_or_fails(layout: Layout, cell: Cell) {
@@ -163,11 +154,11 @@ pub proof fn a_center_leads_back_or_fails(layout: Layout, cell: Cell) {
   if layout.can_place(layout.center(cell)) {
     (toward_0, toward_2) = layout.measures(layout.center(cell))
     nudge = layout.nudge(layout.center(cell))
-    a_center_has_nearly_whole_measures(layout, cell)
-    the_nudge_is_a_number(layout, layout.center(cell))
-    measures_find_a_near_owner(toward_0, toward_2, nudge)
+    a_drawn_point_has_nearly_whole_measures(:far, layout, 3 * cell.q, 3 * cell.r)
+    the_nudge_is_bounded(:far, layout, layout.center(cell))
+    measures_find_a_near_owner(:far, toward_0, toward_2, nudge)
     owner = cell_with_measures(toward_0, toward_2, nudge)
-    a_center_has_one_near_owner(toward_0, toward_2, nudge, cell, owner)
+    a_center_has_one_near_owner(toward_0, toward_2, cell, owner)
   }
 }
 
@@ -177,7 +168,7 @@ pub proof fn a_center_leads_back(layout: Layout, cell: Cell) {
 
   claim layout.cell_at(layout.center(cell)) == cell
 
-  a_center_can_be_placed(layout, cell)
+  a_modest_point_is_in_the_zone(:far, layout, 3 * cell.q, 3 * cell.r)
   a_center_leads_back_or_fails(layout, cell)
 }
 
@@ -194,7 +185,10 @@ pub proof fn a_corner_goes_to_its_owner(layout: Layout, cell: Cell, side: Direct
 
   (toward_0, toward_2) = layout.measures(layout.position(corner))
   nudge = layout.nudge(layout.position(corner))
-  the_nudge_outweighs_rounding(layout, corner)
-  near_positions_have_small_measures(layout, layout.position(corner))
+  a_modest_point_is_in_the_zone(:near, layout, corner.q_thirds, corner.r_thirds)
+  a_drawn_point_has_nearly_whole_measures(:near, layout, corner.q_thirds, corner.r_thirds)
+  the_nudge_is_bounded(:near, layout, layout.position(corner))
+  the_nudge_outweighs_rounding(toward_0, corner.whole_0())
+  the_nudge_outweighs_rounding(toward_2, corner.whole_2())
   nudged_measures_find_the_owner(toward_0, toward_2, nudge, corner)
 }
