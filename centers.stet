@@ -6,6 +6,26 @@
 // each edge that's crossed leads into the shape or out of it.
 part of hexgrid
 
+// A probe goes down by this part of its distance from (0, 0), which is 0.9 of the margin for ties.
+// It has the margin's floor and ceiling too, less room for rounding: covers.stet adds them up.
+const drop_per_size = 9e-15
+const min_drop = 9e-7
+const max_drop = 0.23
+
+// Near (0, 0), a probe goes right by this part of its x, which is four to nine F64s. That's enough
+// for an upright edge whose x took a few roundings to work out.
+const wide_shift_per_size = 1e-15
+
+// An x near zero may be the difference of numbers in the hundreds, and have their rounding.
+const min_shift = 1e-13
+
+// That shift stops at about a hundredth of `min_drop`, so that steep edges still have their ties.
+const max_wide_shift = 1e-8
+
+// Further out, this part of x is between a half and one and a half of the step to the next F64. So
+// it rounds to one step, which is the least that a probe can move.
+const narrow_shift_per_size = 1.5e-16
+
 // A cell, by the upright line that its center is on and how far down that line it is. In a pointy
 // layout, such a line has a cell from every other row.
 data Slot { column: Coordinate, depth: Coordinate }
@@ -34,8 +54,9 @@ fn Layout.cell_in(self, slot: Slot) -> Cell fails OffGrid {
 fn Layout.probe(self, cell: Cell) -> Point {
   center = @center(cell)
   out = center.abs().max(@origin.abs()) / @size
-  rightward = min(1e-13 + 1e-15 * out.x, max(1e-8, 1.5e-16 * out.x))
-  downward = (9e-15 * max(out.x, out.y)).clamp(9e-7, 0.23)
+  wide_shift = min_shift + wide_shift_per_size * out.x
+  rightward = min(wide_shift, max(max_wide_shift, narrow_shift_per_size * out.x))
+  downward = (drop_per_size * max(out.x, out.y)).clamp(min_drop, max_drop)
   center + Point { x: rightward, y: downward } * @size
 }
 

@@ -1,4 +1,25 @@
 // The cells that a shape covers.
+//
+// Each list settles its ties by moving something a little, and that has to keep within README.md's
+// margin for ties. The table gives each move in cell sizes, where d is how many of those the shape
+// or the origin is from (0, 0). The nudge is that of `cell_at`. It's in measures, and a nudge of n
+// moves an edge by √3 n, while scaling a hexagon by 1 ± n moves its sides by √3/2 n.
+//
+//                                                   at least     in between    at most
+//   The margin for ties                             1.1e-6       1e-14 d       0.3
+//   centered: the probe drops below a center        9e-7         9e-15 d       0.23
+//   whole: hexagons shrink by the nudge             4.4e-7       2.2e-15 d     0.09
+//   reached: the edge is nudged                     8.7e-7       4.4e-15 d     0.174
+//            and hexagons grow by the roundings     0            1.8e-15 d     0.174
+//
+// Only the last two add up, since the lists are found separately. What the first two leave of the
+// margin is for rounding, and for the probe's far smaller shift to the right.
+//
+// The roundings are the three in edges.stet. An edge can be 2 d from the origin, so the first two
+// come to 2e-15 d in measures. The third is 1e-14 of the edge's length, which only matters if
+// that's millions of cells. Their sum is less than the nudge until d is 5e13, so an edge doesn't
+// reach a cell that loses a tie. From 7e13 on, the last two rows can come to more than the margin,
+// and up to 0.35. That's allowed, since an edge and a cell's border each have a margin.
 part of hexgrid
 
 // Each list has its cells once, in order of r and then q.

@@ -8,6 +8,9 @@ data Axial { q: F64, r: F64 }
 // positions don't have room for.
 data Segment { base: Cell, start: Axial, travel: Axial }
 
+// The next three add up to how much `cells_reached_by` enlarges a hexagon. covers.stet says how
+// that keeps within the margin for ties.
+
 // More than `cell_at` can round any of a position's three measures, for each cell size that it's
 // from the origin. The roundings add up to 8.04 times 2^-53 at most.
 const measure_rounding = 9e-16
