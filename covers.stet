@@ -66,11 +66,15 @@ pub fn Layout.cover(self, shape: Shape, max_cells: Int) -> Cover fails OffGrid |
   edges = shape.edges()
   on_edges = @cells_on_edges(edges, max_cells)
   runs = @centered_runs(edges)
-  if runs.sum(run => i128(run.bottom - run.top)) > max_cells { fail TooManyCells { max_cells } }
+
+  // Every centered cell is reached, and the runs can be counted before memory is spent on them.
+  refuse_early(runs.sum(run => i128(run.bottom - run.top)), max_cells)
 
   // A cell that no edge reaches is all in the shape or all out of it, and its center says which.
   inside = @cells_in(runs)
   reached = in_range_order(on_edges.union(inside))
+
+  // This is the rule. The calls of `refuse_early` only come to the same answer sooner.
   if reached.size > max_cells { fail TooManyCells { max_cells } }
 
   var cut = Set<Cell>()
@@ -83,17 +87,25 @@ pub fn Layout.cover(self, shape: Shape, max_cells: Int) -> Cover fails OffGrid |
 fn Layout.cells_on_edges(self, edges: [Edge], max_cells: Int) -> Set<Cell>
     fails OffGrid | TooManyCells {
   // An edge reaches a chain of cells from one end to the other, so a long one needn't be followed.
-  if edges.any(edge => @cell_at(edge.left).distance(@cell_at(edge.right)) >= max_cells) {
-    fail TooManyCells { max_cells }
+  for edge in edges {
+    refuse_early(@cell_at(edge.left).distance(@cell_at(edge.right)) + 1, max_cells)
   }
 
   var cells = Set<Cell>()
   for edge in edges {
     cells.extend(@cells_reached_by(edge))
-    if cells.size > max_cells { fail TooManyCells { max_cells } }
+
+    // Many short edges could fill memory too.
+    refuse_early(cells.size, max_cells)
   }
 
   cells
+}
+
+// Saves the time or memory that a shape would take on its way to being refused. The shape has to be
+// sure to reach `fewest_reached` cells, or this would refuse one that's allowed.
+fn refuse_early(fewest_reached: i128, max_cells: Int) fails TooManyCells {
+  if fewest_reached > max_cells { fail TooManyCells { max_cells } }
 }
 
 fn in_range_order(cells: Set<Cell>) -> List<Cell> {

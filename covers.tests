@@ -376,3 +376,9 @@ test "such an edge reaches the row whose tips it touches, and the row that it ru
   expect layout.cover(polygon([(0.0, 0.0), (10.0, 1e-323)]), 1000)
     == Cover { reached, centered: [], whole: [] }
 }
+
+// A level edge at this height reaches 7 cells.
+test "an edge whose slope rounds to 0 doesn't reach a row whose tips it barely misses" {
+  layout = Layout(:pointy, 1.0, point(0.0, 0.5000007499999244))
+  expect layout.cover(polygon([(0.0, 0.0), (6.0, 1e-323)]), 1000).reached.size == 4
+}

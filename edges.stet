@@ -23,6 +23,9 @@ const position_rounding = 2e-16
 // size of its length.
 const segment_rounding = 1e-14
 
+// The bounds on q that leave out no cell.
+const whole_row = (-F64.infinity(), F64.infinity())
+
 // Lists the cells that `cell_at` could give for a position on the edge. It nudges the edge as
 // `cell_at` would, and enlarges the hexagons by all that rounding could add. That's less than the
 // nudge, except near the limit, so the edge doesn't reach a cell that loses a tie.
@@ -125,19 +128,24 @@ fn widened(from: F64, change: F64, room: F64) -> (F64, F64) {
 // Returns the least and greatest q in a row at which a scaled hexagon meets the segment's line. If
 // that runs along the rows, the bounds on the rows have already said as much.
 fn Segment.bounds_near_line(self, r: F64, scale: F64) -> (F64, F64) {
-  whole_row = (-F64.infinity(), F64.infinity())
   if @travel.r == 0.0 { return whole_row }
   change = @travel.measures()
   length = max(change[0].abs(), max(change[1].abs(), change[2].abs()))
-
-  // Dividing by the rise comes last, since it may be so small that the bounds are infinite.
   (run, rise) = (@travel.q / length, @travel.r / length)
   (middle, half) = ((r - @start.r) * run, (scale / 3.0).copysign(rise))
+  (low, high) = divided_by_rise(middle, half, rise)
+  (@start.q + low, @start.q + high)
+}
 
-  // It may even round to 0. A line that's exactly on the row's corners then touches them all, and
-  // its bound would be 0 / 0.
+// Returns `middle` less and plus `half`, over a rise that may be so slight that it has rounded
+// to 0. Both are then infinite, and leave all of the row or none of it.
+//
+// Such a line can't be treated as one that runs along the rows. The bounds on the rows are rounded
+// differently, and may have let in a row whose corners the line misses by a few F64s.
+fn divided_by_rise(middle: F64, half: F64, rise: F64) -> (F64, F64) {
+  // This would be 0 / 0. The line is exactly on the row's corners, so it touches them all.
   if rise == 0.0 and middle.abs() == half.abs() { return whole_row }
-  (@start.q + (middle - half) / rise, @start.q + (middle + half) / rise)
+  ((middle - half) / rise, (middle + half) / rise)
 }
 
 // This never fails for a shape that's within the limit.
