@@ -1,8 +1,7 @@
 import random
-import ./helpers {
-  Distant, Place, Remote, Setup, accepted_layouts, any_cell, any_point, distance_outside,
-  distant_cell, is_within_limit, tie_margin,
-}
+import ./testing/draws { accepted_layouts, any_cell, any_point }
+import ./testing/hexagon_model { distance_outside, is_within_limit, tie_margin }
+import ./testing/places { Distant, Place, Remote, Setup, distant_cell }
 
 // The rule as a user would apply it, for cells that are equally near.
 fn tie_winner(layout: Layout, cells: [Cell]) -> Cell? {

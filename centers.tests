@@ -1,9 +1,12 @@
 import random { Rng }
-import ./helpers { Place, accepted_layouts, any_middle, cells_of, point, point_near, tie_margin }
+import ./testing/draws { accepted_layouts, any_middle, point_near }
+import ./testing/helpers { cells_of, ends_around, point, sorted_by_row }
+import ./testing/hexagon_model { tie_margin }
+import ./testing/places { Place }
 
 fn centered(layout: Layout, borders: [List<Point>]) -> List<Cell> {
   runs = layout.centered_runs(Shape { borders }.edges())
-  layout.cells_in(runs).keys().sorted_by(cell => (cell.r, cell.q))
+  sorted_by_row(layout.cells_in(runs).keys())
 }
 
 test "two triangles share out the centers on the edge between them" (place: Place) {
@@ -47,8 +50,7 @@ fn is_inside(border: [(Int, Int)], center: (Int, Int)) -> Bool {
 fn is_in_doubt(layout: Layout, border: [(Int, Int)], center: (Int, Int), margin: F64) -> Bool {
   half = if layout.orientation == :pointy { point(0.866, 0.5) } else { point(0.5, 0.866) }
   ends = border.map(((x, y)) => point(F64(x - center.0), F64(y - center.1)))
-  for i, start in ends {
-    end = ends[(i + 1) % ends.size]
+  for (start, end) in ends_around(ends) {
     area = start.cross(end).abs() * half.x * half.y
     if 0.0 < area <= margin * (end - start).times(half).length() { return true }
   }
@@ -141,7 +143,7 @@ test "pieces share out the centers, even if some are slivers that pass by one" (
 
     all = centered(layout, [[tip, rim[0], rim[rim.size - 1]]])
     expect all.has(cell)
-    expect pieces.flat_map(piece => piece).sorted_by(each => (each.r, each.q)) == all
+    expect sorted_by_row(pieces.flat_map(piece => piece)) == all
   }
 }
 

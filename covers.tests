@@ -1,8 +1,7 @@
-import random { Rng }
-import ./helpers {
-  accepted_layouts, any_middle, cells_of, ends_of, is_in_shape, meets, point, point_near,
-  tie_margin,
-}
+import random
+import ./testing/draws { accepted_layouts, any_middle, any_shape, point_near, squashed_shape }
+import ./testing/helpers { cells_of, point, sorted_by_row }
+import ./testing/shape_model { ends_of, expect_right_cover, is_in_shape }
 
 fn pointy() -> Layout { Layout(:pointy, 10.0) }
 
@@ -169,62 +168,6 @@ test "the space between borders costs nothing" {
     == Cover { reached: cells, centered: cells, whole: [] }
 }
 
-// Up to three borders within 6 cell sizes of `middle`. Centers, corners and edges that are level or
-// upright are common, since they make ties.
-fn any_shape(edit rng: Rng, layout: Layout, middle: Point) -> Shape {
-  var borders = List<List<Point>>()
-  for _ in 0..rng.between(1, 3) {
-    var border = List<Point>()
-    for _ in 0..rng.below(7) {
-      free = point_near(edit rng, layout, middle, 4.0)
-      last = border.last() else free
-      border.push(match rng.below(6) {
-        0 => layout.center(layout.cell_at(free))
-        1 => layout.hexagon(layout.cell_at(free))[rng.below(6)]
-        2 => point(last.x, free.y)
-        3 => point(free.x, last.y)
-        else => free
-      })
-    }
-
-    borders.push(border)
-  }
-
-  Shape { borders }
-}
-
-// How many sizes a position is from an edge.
-fn distance_to_edge(layout: Layout, position: Point, a: Point, b: Point) -> F64 {
-  (from, way) = ((a - position) / layout.size, (b - a) / layout.size)
-  share = if a == b { 0.0 } else { (-from.dot(way) / way.length_squared()).clamp(0.0, 1.0) }
-  (from + way * share).length()
-}
-
-// Compares the lists with a model that looks at every cell, for a shape that's near `middle`.
-fn expect_right_cover(layout: Layout, shape: Shape, middle: Point) {
-  (cover, edges) = (layout.cover(shape, 1000), ends_of(shape))
-  (board, margin) = (layout.cell_at(middle).range(6).cells(), tie_margin(layout, middle))
-  for list in [cover.reached, cover.centered, cover.whole] {
-    expect list == board.filter(cell => list.has(cell))
-  }
-
-  for cell in board {
-    (center, is_centered) = (layout.center(cell), cover.centered.has(cell))
-    expect is_centered == is_in_shape(layout, shape, center)
-      or edges.any(((a, b)) => distance_to_edge(layout, center, a, b) <= margin)
-
-    if edges.any(((a, b)) => meets(layout, a, b, cell, -margin)) {
-      expect cover.reached.has(cell) and not cover.whole.has(cell)
-    } else if not edges.any(((a, b)) => meets(layout, a, b, cell, 0.0)) {
-      expect cover.whole.has(cell) == is_centered
-    }
-
-    if not edges.any(((a, b)) => meets(layout, a, b, cell, 1.25 * margin)) {
-      expect cover.reached.has(cell) == is_centered
-    }
-  }
-}
-
 test "in any layout, the lists agree with a model that looks at every cell" (seed: u64) {
   var rng = random.new(seed)
   for layout in accepted_layouts(edit rng).first_items(5) {
@@ -232,19 +175,6 @@ test "in any layout, the lists agree with a model that looks at every cell" (see
     shape = any_shape(edit rng, layout, middle)
     expect_right_cover(layout, shape, middle)
   }
-}
-
-// A border around (0, 0), with most of its positions squashed toward one axis or both. Only there
-// can two positions be so close that their gap, or a slope, has few digits or none.
-fn squashed_shape(edit rng: Rng, layout: Layout) -> Shape {
-  halvings = if rng.chance(0.25) { rng.below(1080) } else { rng.between(1072, 1077) }
-  (in_x, in_y) = [(halvings, 0), (0, halvings), (halvings, halvings)][rng.below(3)]
-  border = List.filled_by(rng.between(2, 4), _ => {
-    free = point_near(edit rng, layout, Point.zero(), 4.0)
-    if rng.chance(0.25) { free } else { point(free.x.ldexp(-in_x), free.y.ldexp(-in_y)) }
-  })
-
-  Shape { borders: [border] }
 }
 
 // Rounding does its worst just where the answer changes, which chance would never hit. So this
@@ -307,8 +237,7 @@ test "a mesh of triangles shares out the centered cells of its border" (seed: u6
     }
 
     rim = [0, 1, 2, 3, 7, 11, 15, 14, 13, 12, 8, 4].map(i => knots[i])
-    expect shared_out.sorted_by(cell => (cell.r, cell.q))
-      == layout.cover(Shape { borders: [rim] }, 1000).centered
+    expect sorted_by_row(shared_out) == layout.cover(Shape { borders: [rim] }, 1000).centered
   }
 }
 
@@ -319,7 +248,7 @@ test "in any layout, the outlines of a set of cells cover just that set" (seed: 
     patches = List.filled_by(2, _ => layout.cell_at(any_middle(edit rng, layout)).range(3).cells())
     cells = Set.of(patches.flat_map(patch => patch).filter(_ => rng.chance(density))).keys()
     cover = layout.cover(outlined(layout, cells), 1000)
-    expect cover.centered == cells.sorted_by(cell => (cell.r, cell.q))
+    expect cover.centered == sorted_by_row(cells)
     expect cover.whole == cover.centered
   }
 }

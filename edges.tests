@@ -1,7 +1,8 @@
 import random
-import ./helpers {
-  Place, accepted_layouts, any_middle, cells_of, meets, point, point_near, tie_margin,
-}
+import ./testing/draws { accepted_layouts, any_middle, point_near }
+import ./testing/helpers { cells_of, point }
+import ./testing/hexagon_model { meets, tie_margin }
+import ./testing/places { Place }
 
 test "an edge reaches the cells that it passes through" {
   edge = Edge.between(point(0.0, 7.0), point(30.0, 7.0))

@@ -1,4 +1,5 @@
 import math { tau }
+import ./testing/helpers { grid_tips }
 
 fn is_near(a: Point, b: Point) -> Bool { (a - b).length() < 1e-9 }
 
@@ -89,10 +90,10 @@ test "a far origin is the last reason for a refusal" {
   expect Layout(orientation, 1e-320, far) fails :size_too_small
 }
 
-// The grid is a hexagon, so nothing is further out than the cells at its tips.
+// Nothing is further out than the cells at the grid's tips.
 fn has_finite_tips(layout: Layout) -> Bool {
-  tips = Cell(0, 0).neighbors().map(step => Cell(step.q * grid_radius, step.r * grid_radius))
-  tips.all(tip => layout.hexagon(tip).all(point => point.x.is_finite() and point.y.is_finite()))
+  grid_tips()
+    .all(tip => layout.hexagon(tip).all(point => point.x.is_finite() and point.y.is_finite()))
 }
 
 test "a layout is too large from the first size at which a corner isn't finite" (x: i8, y: i8) {

@@ -1,4 +1,4 @@
-import ./helpers { cells_of }
+import ./testing/helpers { cells_of, sorted_by_row }
 
 test "a bar turns in place about its second cell" {
   bar = cells_of([(0, 0), (1, 0), (2, 0)])
@@ -40,7 +40,7 @@ test "a group at the grid's edge turns in place, though its total is too large f
 
   turned = turn_in_place(piece, 1)
   expect turned != piece
-  expect turned.sorted_by(cell => (cell.r, cell.q)) == piece
+  expect sorted_by_row(turned) == piece
 }
 
 test "a turn in place fails only if a cell would land off the grid" {

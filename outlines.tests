@@ -1,4 +1,5 @@
 import random
+import ./testing/helpers { ends_around, grid_tips }
 
 // For each outline, the number of corners on its outer border and then on each hole.
 fn corner_counts(cells: [Cell]) -> List<List<Int>> {
@@ -37,16 +38,10 @@ test "holes are in the same order, and each goes counterclockwise from its top" 
 }
 
 test "cells at the grid's edge have outlines" {
-  tips = Cell(0, 0).neighbors().map(step => Cell(step.q * grid_radius, step.r * grid_radius))
-  expect corner_counts(tips) == List.filled(6, [6])
+  expect corner_counts(grid_tips()) == List.filled(6, [6])
 }
 
 // The model knows nothing of sides or walks. It looks at the outlines as polygons in the plane.
-
-fn edges(layout: Layout, border: [Corner]) -> List<(Point, Point)> {
-  points = border.map(corner => layout.position(corner))
-  List.filled_by(points.size, i => (points[i], points[(i + 1) % points.size]))
-}
 
 // How many times the edges go clockwise around the point.
 fn windings(edges: [(Point, Point)], point: Point) -> Int {
@@ -100,7 +95,7 @@ fn expect_right_outlines(cells: [Cell], board: [Cell]) {
     var all_edges = List<(Point, Point)>()
     for i, border in [outline.outer] + outline.holes {
       expect border.all(corner => seen.add(corner))
-      sides = edges(layout, border)
+      sides = ends_around(border.map(corner => layout.position(corner)))
       expect sides.all(((a, b)) => (b - a).length().is_near(1.0, 1e-9))
       expect (sides.sum(((a, b)) => a.cross(b)) > 0.0) == (i == 0)
       all_edges.append(sides)

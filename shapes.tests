@@ -1,5 +1,5 @@
 import random
-import ./helpers { point }
+import ./testing/helpers { point }
 
 test "a border is closed back to its first position, however few it has" {
   (a, b, c) = (point(0.0, 0.0), point(0.0, 2.0), point(3.0, 1.0))
