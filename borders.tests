@@ -1,19 +1,10 @@
 import random
 import ./testing/draws { accepted_layouts, any_cell, any_point }
+import ./testing/helpers { ends_around, point }
 import ./testing/hexagon_model { distance_outside, is_within_limit, tie_margin }
-import ./testing/places { Distant, Place, Remote, Setup, distant_cell }
+import ./testing/places { Distant, Place, Setup, distant_cell }
 
-// The rule as a user would apply it, for cells that are equally near.
-fn tie_winner(layout: Layout, cells: [Cell]) -> Cell? {
-  cells.max_by(cell => (layout.center(cell).y, layout.center(cell).x))
-}
-
-// How many cell sizes to go from a corner, along a side or toward a center, to be out of its tie.
-fn clearance(layout: Layout, corner: Point) -> F64 {
-  furthest = corner.abs().max(layout.origin.abs()) / layout.size
-  from_border = max(1.1e-6, 6e-15 * max(furthest.x, furthest.y))
-  from_border * 2.0 / 3.0.sqrt()
-}
+// The nearest cell.
 
 test "a position belongs to the cell with the nearest center" (setup: Setup, x: i32, y: i32) {
   layout = setup.layout()
@@ -25,22 +16,114 @@ test "a position belongs to the cell with the nearest center" (setup: Setup, x: 
   }
 }
 
-test "a tie on a side always goes the same way" (place: Place, along: u8) {
-  (layout, cell) = (place.layout(), place.cell())
-  corners = layout.hexagon(cell)
-  for side, start in corners {
-    gap = clearance(layout, start)
-    share = gap + (1.0 - 2.0 * gap) * F64(along) / 255.0
-    point = start + (corners[(side + 1) % 6] - start) * share
-    expect layout.cell_at(point) == tie_winner(layout, [cell, cell.neighbor(side)])
+test "in any layout, a position gets its nearest cell, unless it's refused" (seed: u64) {
+  var rng = random.new(seed)
+  for layout in accepted_layouts(edit rng) {
+    position = any_point(edit rng, layout.size)
+    cell = layout.cell_at(position) catch OffGrid(_) {
+      expect not is_within_limit(layout, position)
+      continue
+    }
+
+    expect distance_outside(layout, position, cell) <= tie_margin(layout, position)
   }
 }
 
-test "a tie at a corner always goes the same way" (place: Place) {
-  (layout, cell) = (place.layout(), place.cell())
-  for side, point in layout.hexagon(cell) {
-    meeting = [cell, cell.neighbor(side), cell.neighbor((side + 5) % 6)]
-    expect layout.cell_at(point) == tie_winner(layout, meeting)
+test "a position can be nearly as far outside its cell as README.md says" {
+  layout =
+    Layout(:flat, 1.5507284243829731, Point { x: -145958372449289.91, y: -146506482131796.03 })
+  position = Point { x: 146090096648706.31, y: 150208570681874.56 }
+  expect distance_outside(layout, position, layout.cell_at(position)).is_near(0.2809, 0.0001)
+}
+
+// A slow test gets fewer runs, so one that draws from a seed too takes several places in each.
+type Places = [Place; 4]
+
+test "a center leads back to its cell, unless it's beyond the limit" (places: Places, seed: u64) {
+  for place in places {
+    (setup, cell) = (place.setup, Cell(place.q, place.r))
+    origin = point(F64(place.origin.0), F64(place.origin.1))
+    sizes: List<F64> = [setup.layout().size, 1e-300, 1e-300 * (F64(setup.digits) + 2.0)]
+    remote = sizes.map(size => Layout(setup.orientation, size, origin * size))
+    for layout in remote + [setup.layout()] { expect layout.cell_at(layout.center(cell)) == cell }
+  }
+
+  var rng = random.new(seed)
+  for layout in accepted_layouts(edit rng) {
+    cell = any_cell(edit rng)
+    center = layout.center(cell)
+    if is_within_limit(layout, center) {
+      expect layout.cell_at(center) == cell
+    } else {
+      expect layout.cell_at(center) fails OffGrid {}
+    }
+  }
+}
+
+// Ties on borders.
+
+// The rule as a user would apply it, for cells that are equally near.
+fn tie_winner(layout: Layout, cells: [Cell]) -> Cell? {
+  cells.max_by(cell => (layout.center(cell).y, layout.center(cell).x))
+}
+
+fn side_winner(layout: Layout, cell: Cell, side: Direction) -> Cell? {
+  tie_winner(layout, [cell, cell.neighbor(side)])
+}
+
+fn corner_winner(layout: Layout, cell: Cell, side: Direction) -> Cell? {
+  tie_winner(layout, [cell, cell.neighbor(side), cell.neighbor((side + 5) % 6)])
+}
+
+// How many cell sizes to go from a corner, along a side or toward a center, to be out of its tie.
+fn clearance(layout: Layout, corner: Point) -> F64 {
+  furthest = corner.abs().max(layout.origin.abs()) / layout.size
+  from_border = max(1.1e-6, 6e-15 * max(furthest.x, furthest.y))
+  from_border * 2.0 / 3.0.sqrt()
+}
+
+test "a tie on a side always goes the same way" (places: Places, along: [u8; 4], seed: u64) {
+  for i, place in places {
+    layout = place.layout()
+    for cell in place.cells() {
+      for side, (start, end) in ends_around(layout.hexagon(cell)) {
+        gap = clearance(layout, start)
+        share = gap + (1.0 - 2.0 * gap) * F64(along[i]) / 255.0
+        expect layout.cell_at(start + (end - start) * share) == side_winner(layout, cell, side)
+      }
+    }
+  }
+
+  // Near the limit, only the middle of a side is clear of the ties at its corners.
+  var rng = random.new(seed)
+  for layout in accepted_layouts(edit rng) {
+    cell = any_cell(edit rng)
+    for side, (start, end) in ends_around(layout.hexagon(cell)) {
+      middle = start + (end - start) / 2.0
+      if not is_within_limit(layout, middle) { continue }
+      expect layout.cell_at(middle) == side_winner(layout, cell, side)
+    }
+  }
+}
+
+test "a tie at a corner always goes the same way" (places: Places, seed: u64, q: i8, r: i8) {
+  for place in places {
+    layout = place.layout()
+    for cell in place.cells() {
+      for side, corner in layout.hexagon(cell) {
+        expect layout.cell_at(corner) == corner_winner(layout, cell, side)
+      }
+    }
+  }
+
+  var rng = random.new(seed)
+  for layout in accepted_layouts(edit rng) {
+    for cell in [Cell(q, r), any_cell(edit rng)] {
+      for side, corner in layout.hexagon(cell) {
+        if not is_within_limit(layout, corner) { continue }
+        expect layout.cell_at(corner) == corner_winner(layout, cell, side)
+      }
+    }
   }
 }
 
@@ -74,22 +157,7 @@ test "further out, what's taken for a tie grows only with the distance" (place: 
   }
 }
 
-test "a cell's center leads back to it" (setup: Setup, q: Remote, r: Remote) {
-  layout = setup.layout()
-  expect layout.cell_at(layout.center(Cell(q, r))) == Cell(q, r)
-}
-
-test "a center leads back to its cell when the origin is remote too" (
-  setup: Setup,
-  origin: (Remote, Remote),
-  q: Remote,
-  r: Remote,
-) {
-  smallest = 1e-300
-  size = each(setup.layout().size, smallest, smallest * (F64(setup.digits) + 2.0))
-  layout = Layout(setup.orientation, size, Point { x: F64(origin.0), y: F64(origin.1) } * size)
-  expect layout.cell_at(layout.center(Cell(q, r))) == Cell(q, r)
-}
+// The limit on positions.
 
 test "a position has a cell just when it's within the limit" (point: Point) {
   layout = Layout(each(Orientation.all), 1.0)
@@ -150,73 +218,4 @@ test "a position that isn't finite is off the grid" {
   layout = Layout(each(Orientation.all), 1.0)
   bad = each(F64.nan(), F64.infinity(), -F64.infinity())
   expect layout.cell_at(each(Point { x: bad, y: 0.0 }, Point { x: 0.0, y: bad })) fails OffGrid {}
-}
-
-test "in any layout, a corner goes to the cell that wins the tie" (seed: u64, q: i8, r: i8) {
-  var rng = random.new(seed)
-  for layout in accepted_layouts(edit rng) {
-    for cell in [Cell(q, r), any_cell(edit rng)] {
-      for side, point in layout.hexagon(cell) {
-        if not is_within_limit(layout, point) { continue }
-        meeting = [cell, cell.neighbor(side), cell.neighbor((side + 5) % 6)]
-        expect layout.cell_at(point) == tie_winner(layout, meeting)
-      }
-    }
-  }
-}
-
-test "in any layout, the middle of a side goes to the cell that wins the tie" (seed: u64) {
-  var rng = random.new(seed)
-  for layout in accepted_layouts(edit rng) {
-    cell = any_cell(edit rng)
-    corners = layout.hexagon(cell)
-    for side, start in corners {
-      point = start + (corners[(side + 1) % 6] - start) / 2.0
-      if not is_within_limit(layout, point) { continue }
-      expect layout.cell_at(point) == tie_winner(layout, [cell, cell.neighbor(side)])
-    }
-  }
-}
-
-test "in any layout, the cells near the origin keep their shapes" (seed: u64, q: i8, r: i8) {
-  var rng = random.new(seed)
-  for layout in accepted_layouts(edit rng) {
-    for corner in Cell(q, r).corners() {
-      drawn = (layout.position(corner) - layout.origin) / layout.size
-      expect (drawn - Layout(layout.orientation, 1.0).position(corner)).length() < 0.02
-    }
-  }
-}
-
-test "in any layout, a position gets its nearest cell, unless it's refused" (seed: u64) {
-  var rng = random.new(seed)
-  for layout in accepted_layouts(edit rng) {
-    position = any_point(edit rng, layout.size)
-    cell = layout.cell_at(position) catch OffGrid(_) {
-      expect not is_within_limit(layout, position)
-      continue
-    }
-
-    expect distance_outside(layout, position, cell) <= tie_margin(layout, position)
-  }
-}
-
-test "a position can be nearly as far outside its cell as README.md says" {
-  layout =
-    Layout(:flat, 1.5507284243829731, Point { x: -145958372449289.91, y: -146506482131796.03 })
-  position = Point { x: 146090096648706.31, y: 150208570681874.56 }
-  expect distance_outside(layout, position, layout.cell_at(position)).is_near(0.2809, 0.0001)
-}
-
-test "in any layout, a center never leads to another cell" (seed: u64) {
-  var rng = random.new(seed)
-  for layout in accepted_layouts(edit rng) {
-    cell = any_cell(edit rng)
-    found = layout.cell_at(layout.center(cell)) catch OffGrid(_) {
-      expect not is_within_limit(layout, layout.center(cell))
-      continue
-    }
-
-    expect found == cell
-  }
 }

@@ -299,7 +299,7 @@ test "an edge that's level but for a few of the smallest F64s has the cells of a
     == layout.cover(polygon([(0.0, 0.0), (10.0, 0.0)]), 1000)
 }
 
-test "such an edge reaches the row whose tips it touches, and the row that it runs through" {
+test "an edge whose slope rounds to 0 reaches its own row, and a row whose tips it touches" {
   layout = Layout(:pointy, 1.0, point(0.0, 0.9999995))
   reached = List.filled_by(6, i => Cell(i + 1, -1)) + List.filled_by(6, i => Cell(i, 0))
   expect layout.cover(polygon([(0.0, 0.0), (10.0, 1e-323)]), 1000)

@@ -1,4 +1,4 @@
-import random
+import random { Rng }
 import ./testing/draws { accepted_layouts, any_middle, point_near }
 import ./testing/helpers { cells_of, point }
 import ./testing/hexagon_model { meets, tie_margin }
@@ -66,14 +66,31 @@ fn astride_a_border(layout: Layout, inside: Point, outside: Point) -> (Point, Po
   (near, far)
 }
 
-test "in any layout, an edge reaches the cell of an end that's barely in it" (seed: u64) {
+// Draws a way that's up to `length` cell sizes long on each axis, and finds a border on it. The
+// edges up to, across and on from that border have to reach the cells of their ends.
+fn expect_ends_reached(edit rng: Rng, layout: Layout, inside: Point, length: F64) {
+  outside = point_near(edit rng, layout, inside, length)
+  (near, far) = astride_a_border(layout, inside, outside)
+  for (a, b) in [(inside, far), (near, far), (near, outside)] {
+    reached = layout.cells_reached_by(Edge.between(a, b))
+    expect reached.has(layout.cell_at(a)) and reached.has(layout.cell_at(b))
+  }
+}
+
+test "an edge reaches the cell of an end that's barely in it" (seed: u64) {
   var rng = random.new(seed)
   for layout in accepted_layouts(edit rng).first_items(50) {
     inside = point_near(edit rng, layout, any_middle(edit rng, layout), 2.0)
-    outside = point_near(edit rng, layout, inside, 50.0)
-    (near, far) = astride_a_border(layout, inside, outside)
-    expect layout.cells_reached_by(Edge.between(near, outside)).has(layout.cell_at(near))
-    expect layout.cells_reached_by(Edge.between(far, inside)).has(layout.cell_at(far))
+    expect_ends_reached(edit rng, layout, inside, 50.0)
+  }
+
+  // Near the origin, positions are hardly rounded, so a long or a short edge's own rounding shows.
+  for orientation in Orientation.all {
+    layout = Layout(orientation, 0.3)
+    for (spread, length) in [(2.0, 3000.0)] + List.filled(20, (0.5, 3.0)) {
+      inside = point_near(edit rng, layout, layout.origin, spread)
+      expect_ends_reached(edit rng, layout, inside, length)
+    }
   }
 }
 
@@ -92,15 +109,6 @@ test "a position by itself reaches its own cell and no other" (seed: u64) {
   }
 }
 
-test "a long edge reaches the cell of an end that's barely in it" (seed: u64) {
-  var rng = random.new(seed)
-  layout = Layout(each(Orientation.all), 0.3)
-  inside = point_near(edit rng, layout, layout.origin, 2.0)
-  outside = point_near(edit rng, layout, inside, 3000.0)
-  (near, _) = astride_a_border(layout, inside, outside)
-  expect layout.cells_reached_by(Edge.between(near, outside)).has(layout.cell_at(near))
-}
-
 test "a long edge settles its last tie as it does its first" {
   (layout, rows) = (Layout(:pointy, 0.3), 100_000)
   (top, bottom) = (layout.center(Cell(0, 0)), layout.center(Cell(-rows / 2, rows)))
@@ -109,16 +117,4 @@ test "a long edge settles its last tie as it does its first" {
   column = List.filled_by(rows + 1, r => Cell(-(r / 2), r))
   expect layout.cells_reached_by(Edge.between(top, bottom)) == column
   expect layout.cells_cut_by(Edge.between(top, bottom)) == column.filter(cell => cell.r % 2 == 0)
-}
-
-test "a short edge near the origin reaches the cell of an end that's barely in it" (seed: u64) {
-  var rng = random.new(seed)
-  layout = Layout(each(Orientation.all), 0.3)
-  for _ in 0..20 {
-    inside = point_near(edit rng, layout, layout.origin, 0.5)
-    outside = point_near(edit rng, layout, inside, 3.0)
-    (near, far) = astride_a_border(layout, inside, outside)
-    reached = layout.cells_reached_by(Edge.between(near, far))
-    expect reached.has(layout.cell_at(near)) and reached.has(layout.cell_at(far))
-  }
 }

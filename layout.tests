@@ -1,4 +1,6 @@
 import math { tau }
+import random
+import ./testing/draws { accepted_layouts }
 import ./testing/helpers { grid_tips }
 
 fn is_near(a: Point, b: Point) -> Bool { (a - b).length() < 1e-9 }
@@ -149,4 +151,14 @@ test "the README's mirrors swap left and right, or top and bottom" (q: i8, r: i8
   point = layout.center(cell)
   expect layout.center(cell.mirrored(Cell(0, 0), upright)) == Point { x: -point.x, y: point.y }
   expect layout.center(cell.mirrored(Cell(0, 0), level)) == Point { x: point.x, y: -point.y }
+}
+
+test "in any layout, the cells near the origin keep their shapes" (seed: u64, q: i8, r: i8) {
+  var rng = random.new(seed)
+  for layout in accepted_layouts(edit rng) {
+    for corner in Cell(q, r).corners() {
+      drawn = (layout.position(corner) - layout.origin) / layout.size
+      expect (drawn - Layout(layout.orientation, 1.0).position(corner)).length() < 0.02
+    }
+  }
 }

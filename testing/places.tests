@@ -29,7 +29,9 @@ pub fn Place.layout(self) -> Layout {
   Layout(@setup.orientation, size, origin * size)
 }
 
-// The second choice stays near the point (0, 0), however far out the origin is.
-pub fn Place.cell(self) -> Cell {
-  each(Cell(@q >> @halvings, @r >> @halvings), distant_cell(@layout(), @setup.x, @setup.y))
+// The second cell stays near the point (0, 0), however far out the origin is.
+pub fn Place.cells(self) -> [Cell; 2] {
+  [Cell(@q >> @halvings, @r >> @halvings), distant_cell(@layout(), @setup.x, @setup.y)]
 }
+
+pub fn Place.cell(self) -> Cell { each(@cells()) }
