@@ -1,6 +1,6 @@
 import random
 import ./testing/draws { accepted_layouts, any_cell, any_point }
-import ./testing/helpers { ends_around, point }
+import ./testing/helpers { cells_of, ends_around, point }
 import ./testing/hexagon_model { distance_outside, is_within_limit, tie_margin }
 import ./testing/places { Distant, Place, Setup, distant_cell }
 
@@ -8,8 +8,7 @@ import ./testing/places { Distant, Place, Setup, distant_cell }
 
 test "a position belongs to the cell with the nearest center" (setup: Setup, x: i32, y: i32) {
   layout = setup.layout()
-  position =
-    layout.origin + Point { x: F64(x % 100_000), y: F64(y % 100_000) } / 9973.0 * layout.size
+  position = layout.origin + point(F64(x % 100_000), F64(y % 100_000)) / 9973.0 * layout.size
   away = ((layout.center(layout.cell_at(position)) - position) / layout.size).length()
   for cell in Cell(0, 0).range(15).cells() {
     expect away <= ((layout.center(cell) - position) / layout.size).length() + 2e-6
@@ -30,9 +29,8 @@ test "in any layout, a position gets its nearest cell, unless it's refused" (see
 }
 
 test "a position can be nearly as far outside its cell as README.md says" {
-  layout =
-    Layout(:flat, 1.5507284243829731, Point { x: -145958372449289.91, y: -146506482131796.03 })
-  position = Point { x: 146090096648706.31, y: 150208570681874.56 }
+  layout = Layout(:flat, 1.5507284243829731, point(-145958372449289.91, -146506482131796.03))
+  position = point(146090096648706.31, 150208570681874.56)
   expect distance_outside(layout, position, layout.cell_at(position)).is_near(0.2809, 0.0001)
 }
 
@@ -130,14 +128,14 @@ test "a tie at a corner always goes the same way" (places: Places, seed: u64, q:
 test "a far cell's corners go to the same neighbors as a near cell's" {
   layout = Layout(:pointy, 10.0)
   cell = each(Cell(0, 0), Cell(3_000_000_000, 3_000_000_000), Cell(0, 1_000_000_000_000))
-  expect layout.hexagon(cell).map(point => layout.cell_at(point).minus(cell))
-    == [Cell(1, 0), Cell(0, 1), Cell(0, 1), Cell(-1, 1), Cell(0, 0), Cell(0, 0)]
+  expect layout.hexagon(cell).map(position => layout.cell_at(position).minus(cell))
+    == cells_of([(1, 0), (0, 1), (0, 1), (-1, 1), (0, 0), (0, 0)])
 }
 
 test "the smallest layout settles ties as any other does" {
   layout = Layout(:pointy, 1e-300)
-  expect layout.hexagon(Cell(0, 0)).map(point => layout.cell_at(point))
-    == [Cell(1, 0), Cell(0, 1), Cell(0, 1), Cell(-1, 1), Cell(0, 0), Cell(0, 0)]
+  expect layout.hexagon(Cell(0, 0)).map(position => layout.cell_at(position))
+    == cells_of([(1, 0), (0, 1), (0, 1), (-1, 1), (0, 0), (0, 0)])
 }
 
 test "a position just inside a cell isn't taken for a tie" (setup: Setup, x: Distant, y: Distant) {
@@ -159,20 +157,20 @@ test "further out, what's taken for a tie grows only with the distance" (place: 
 
 // The limit on positions.
 
-test "a position has a cell just when it's within the limit" (point: Point) {
+test "a position has a cell just when it's within the limit" (position: Point) {
   layout = Layout(each(Orientation.all), 1.0)
-  if is_within_limit(layout, point) {
-    expect layout.cell_at(point) succeeds
+  if is_within_limit(layout, position) {
+    expect layout.cell_at(position) succeeds
   } else {
-    expect layout.cell_at(point) fails OffGrid {}
+    expect layout.cell_at(position) fails OffGrid {}
   }
 }
 
 test "positions have cells right up to the limit, and none beyond it" (along: i8) {
   size = each(1e-300, 0.3, 0.7, 1.0, 1e9, 1e290)
   limit = 1e14 * size
-  layout = Layout(each(Orientation.all), size, Point { x: limit, y: limit } * each(-1.0, 0.0, 1.0))
-  way = each(Point { x: 1.0, y: 0.0 }, Point { x: 0.0, y: 1.0 }) * each(1.0, -1.0)
+  layout = Layout(each(Orientation.all), size, point(limit, limit) * each(-1.0, 0.0, 1.0))
+  way = each(point(1.0, 0.0), point(0.0, 1.0)) * each(1.0, -1.0)
   aside = way.perpendicular() * (F64(along) / 128.0 * limit)
 
   edge = way * limit + aside
@@ -181,25 +179,20 @@ test "positions have cells right up to the limit, and none beyond it" (along: i8
 }
 
 test "a stray huge value is refused" {
-  stray = each(
-    Point { x: 1e17, y: 3.0 },
-    Point { x: 3.0, y: -1e17 },
-    Point { x: 100000000000001.0, y: 3.0 },
-  )
+  stray = each(point(1e17, 3.0), point(3.0, -1e17), point(100000000000001.0, 3.0))
 
   expect Layout(:pointy, 1.0).cell_at(stray) fails OffGrid {}
 }
 
 test "the limit counts cell sizes" {
-  expect Layout(:flat, 1.0).cell_at(Point { x: 1e14, y: 1e14 })
-    == Cell(66666666666667, 24401693585629)
-  expect Layout(:pointy, 1e9).cell_at(Point { x: 1.8e18, y: 3e9 }) == Cell(1039230484, 2)
+  expect Layout(:flat, 1.0).cell_at(point(1e14, 1e14)) == Cell(66666666666667, 24401693585629)
+  expect Layout(:pointy, 1e9).cell_at(point(1.8e18, 3e9)) == Cell(1039230484, 2)
 }
 
 test "the limit counts from zero, and not from the origin" {
-  layout = Layout(:pointy, 1.0, Point { x: 1e14, y: 0.0 })
-  expect layout.cell_at(Point { x: 1e14, y: 3.0 }) == Cell(-1, 2)
-  expect layout.cell_at(Point { x: 100000000000001.0, y: 3.0 }) fails OffGrid {}
+  layout = Layout(:pointy, 1.0, point(1e14, 0.0))
+  expect layout.cell_at(point(1e14, 3.0)) == Cell(-1, 2)
+  expect layout.cell_at(point(100000000000001.0, 3.0)) fails OffGrid {}
 }
 
 test "a cell at the grid's edge has a center, which is too far out to place" (along: u8) {
@@ -217,5 +210,5 @@ test "the failure's message covers both the grid's edge and the limit" {
 test "a position that isn't finite is off the grid" {
   layout = Layout(each(Orientation.all), 1.0)
   bad = each(F64.nan(), F64.infinity(), -F64.infinity())
-  expect layout.cell_at(each(Point { x: bad, y: 0.0 }, Point { x: 0.0, y: bad })) fails OffGrid {}
+  expect layout.cell_at(each(point(bad, 0.0), point(0.0, bad))) fails OffGrid {}
 }

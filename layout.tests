@@ -1,26 +1,26 @@
 import math { tau }
 import random
 import ./testing/draws { accepted_layouts }
-import ./testing/helpers { grid_tips }
+import ./testing/helpers { grid_tips, point }
 
 fn is_near(a: Point, b: Point) -> Bool { (a - b).length() < 1e-9 }
 
 test "centers are where the textbook puts them" {
-  origin = Point { x: 35.0, y: 71.0 }
+  origin = point(35.0, 71.0)
   pointy = Layout(:pointy, 10.0, origin)
   flat = Layout(:flat, 10.0, origin)
   expect pointy.center(Cell(0, 0)) == origin and flat.center(Cell(0, 0)) == origin
-  expect is_near(pointy.center(Cell(3, 4)), Point { x: 35.0 + 50.0 * 3.0.sqrt(), y: 131.0 })
-  expect is_near(flat.center(Cell(4, 3)), Point { x: 95.0, y: 71.0 + 50.0 * 3.0.sqrt() })
+  expect is_near(pointy.center(Cell(3, 4)), point(35.0 + 50.0 * 3.0.sqrt(), 131.0))
+  expect is_near(flat.center(Cell(4, 3)), point(95.0, 71.0 + 50.0 * 3.0.sqrt()))
 }
 
 test "a cell is a regular hexagon, with its corners in clockwise order" (q: i8, r: i8) {
   (orientation, first_angle) = each((Orientation.pointy, -tau / 12.0), (Orientation.flat, 0.0))
-  layout = Layout(orientation, 7.5, Point { x: -3.0, y: 0.1 })
+  layout = Layout(orientation, 7.5, point(-3.0, 0.1))
   cell = Cell(q, r)
-  for i, point in layout.hexagon(cell) {
+  for i, position in layout.hexagon(cell) {
     angle = first_angle + F64(i) * tau / 6.0
-    expect is_near(point, layout.center(cell) + Point { x: angle.cos(), y: angle.sin() } * 7.5)
+    expect is_near(position, layout.center(cell) + point(angle.cos(), angle.sin()) * 7.5)
   }
 }
 
@@ -34,8 +34,8 @@ test "offsets make a rectangle, with the named rows or columns pushed along" (co
 
   (x, y) = (F64(column), F64(row))
   expected = match orientation {
-    :pointy => Point { x: (x + pushed * y.floor_mod(2.0)) * 3.0.sqrt(), y: y * 1.5 }
-    :flat => Point { x: x * 1.5, y: (y + pushed * x.floor_mod(2.0)) * 3.0.sqrt() }
+    :pointy => point((x + pushed * y.floor_mod(2.0)) * 3.0.sqrt(), y * 1.5)
+    :flat => point(x * 1.5, (y + pushed * x.floor_mod(2.0)) * 3.0.sqrt())
   }
 
   cell = Cell.from_offset(Offset { column, row }, stagger)
@@ -44,8 +44,8 @@ test "offsets make a rectangle, with the named rows or columns pushed along" (co
 
 test "a layout that can't be drawn is refused" {
   expect Layout(:flat, each(0.0, -1.0, F64.nan())) fails :size_not_positive
-  expect Layout(:flat, 1.0, Point { x: 0.0, y: F64.nan() }) fails :origin_not_finite
-  expect Layout(:flat, 1.0, Point { x: F64.infinity(), y: 0.0 }) fails :origin_not_finite
+  expect Layout(:flat, 1.0, point(0.0, F64.nan())) fails :origin_not_finite
+  expect Layout(:flat, 1.0, point(F64.infinity(), 0.0)) fails :origin_not_finite
   expect Layout(:flat, each(1e300, F64.infinity())) fails :too_large
 }
 
@@ -57,7 +57,7 @@ test "a size below 1e-300 is too small" {
 test "any size from 1e-300 is accepted, until the grid outgrows an F64" {
   orientation = each(Orientation.all)
   size = each(1e-300, 1e-100, 1e-7, 1.0, 1e100, 1e290)
-  origin = each(Point { x: 0.0, y: -0.0 }, Point { x: -1e14, y: 1e14 } * size)
+  origin = each(point(0.0, -0.0), point(-1e14, 1e14) * size)
   layout = Layout(orientation, size, origin)
   expect layout.orientation == orientation and layout.size == size and layout.origin == origin
 }
@@ -66,7 +66,7 @@ test "an origin is refused from the first F64 that's more than 1e14 cell sizes f
   orientation = each(Orientation.all)
   size = each(1e-300, 0.3, 0.7, 1.0, 1e9, 1e290)
   limit = 1e14 * size
-  way = each(Point { x: 1.0, y: 0.0 }, Point { x: 0.0, y: 1.0 }) * each(1.0, -1.0)
+  way = each(point(1.0, 0.0), point(0.0, 1.0)) * each(1.0, -1.0)
   expect Layout(orientation, size, way * limit) succeeds
   expect Layout(orientation, size, way * limit.nextafter(F64.infinity())) fails :origin_too_far
 }
@@ -74,14 +74,14 @@ test "an origin is refused from the first F64 that's more than 1e14 cell sizes f
 test "a far origin needs large cells" {
   orientation = each(Orientation.all)
   far = F64.max_value()
-  expect Layout(orientation, 1.0, Point { x: 1e17, y: 0.0 }) fails :origin_too_far
-  expect Layout(orientation, 1.0, Point { x: 0.0, y: -100000000000001.0 }) fails :origin_too_far
-  expect Layout(orientation, 1e270, Point { x: far, y: -far }) fails :origin_too_far
-  expect Layout(orientation, 1e4, Point { x: 1e17, y: 0.0 }) succeeds
+  expect Layout(orientation, 1.0, point(1e17, 0.0)) fails :origin_too_far
+  expect Layout(orientation, 1.0, point(0.0, -100000000000001.0)) fails :origin_too_far
+  expect Layout(orientation, 1e270, point(far, -far)) fails :origin_too_far
+  expect Layout(orientation, 1e4, point(1e17, 0.0)) succeeds
 }
 
 test "a far origin is the last reason for a refusal" {
-  (orientation, far) = (each(Orientation.all), Point { x: 1e17, y: 0.0 })
+  (orientation, far) = (each(Orientation.all), point(1e17, 0.0))
   expect Layout(orientation, 0.0, far) fails :size_not_positive
   expect Layout(orientation, each(1.0, 1e-320), Point {
     ..far,
@@ -94,14 +94,13 @@ test "a far origin is the last reason for a refusal" {
 
 // Nothing is further out than the cells at the grid's tips.
 fn has_finite_tips(layout: Layout) -> Bool {
-  grid_tips()
-    .all(tip => layout.hexagon(tip).all(point => point.x.is_finite() and point.y.is_finite()))
+  grid_tips().all(tip => layout.hexagon(tip).all(corner => corner.is_finite()))
 }
 
 test "a layout is too large from the first size at which a corner isn't finite" (x: i8, y: i8) {
   orientation = each(Orientation.all)
   reach = each(1e304, F64.max_value())
-  origin = Point { x: F64(x), y: F64(y) } / 128.0 * reach
+  origin = point(F64(x), F64(y)) / 128.0 * reach
 
   // Positive floats are in the order of their bits, so this ends with two that are adjacent.
   var fits = 1.0, overflows = F64.infinity()
@@ -133,7 +132,7 @@ test "a refusal says what's wrong with the layout" {
 
 test "in any layout, every corner has a finite position" (size: F64, origin: Point, cell: Cell) {
   layout = Layout(each(Orientation.all), size, origin) catch _ { return }
-  expect layout.hexagon(cell).all(point => point.x.is_finite() and point.y.is_finite())
+  expect layout.hexagon(cell).all(position => position.x.is_finite() and position.y.is_finite())
 }
 
 test "a corner that's built by hand has a finite position too" (corner: Corner) {
@@ -148,9 +147,9 @@ test "the README's mirrors swap left and right, or top and bottom" (q: i8, r: i8
 
   layout = Layout(orientation, 4.0)
   cell = Cell(q, r)
-  point = layout.center(cell)
-  expect layout.center(cell.mirrored(Cell(0, 0), upright)) == Point { x: -point.x, y: point.y }
-  expect layout.center(cell.mirrored(Cell(0, 0), level)) == Point { x: point.x, y: -point.y }
+  position = layout.center(cell)
+  expect layout.center(cell.mirrored(Cell(0, 0), upright)) == point(-position.x, position.y)
+  expect layout.center(cell.mirrored(Cell(0, 0), level)) == point(position.x, -position.y)
 }
 
 test "in any layout, the cells near the origin keep their shapes" (seed: u64, q: i8, r: i8) {

@@ -1,7 +1,9 @@
+import ./testing/helpers { cells_of, point }
+
 test "known lines" {
   expect Cell(4, 4).line_to(Cell(4, 4)) == [Cell(4, 4)]
   expect Cell(0, 0).line_to(Cell(1, -5))
-    == [Cell(0, 0), Cell(0, -1), Cell(0, -2), Cell(1, -3), Cell(1, -4), Cell(1, -5)]
+    == cells_of([(0, 0), (0, -1), (0, -2), (1, -3), (1, -4), (1, -5)])
 }
 
 test "a line along a border takes the lower cell, or else the one on the right" {
@@ -11,7 +13,7 @@ test "a line along a border takes the lower cell, or else the one on the right" 
 }
 
 test "a line has the cells under evenly spaced pixels, from either end" {
-  layout = Layout(each(Orientation.all), 13.0, Point { x: 0.3, y: -200.0 })
+  layout = Layout(each(Orientation.all), 13.0, point(0.3, -200.0))
   start = Cell(-3, 2)
   for end in start.range(12).cells() {
     line = start.line_to(end)

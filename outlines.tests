@@ -1,5 +1,5 @@
 import random
-import ./testing/helpers { ends_around, grid_tips }
+import ./testing/helpers { cells_of, ends_around, grid_tips }
 
 // For each outline, the number of corners on its outer border and then on each hole.
 fn corner_counts(cells: [Cell]) -> List<List<Int>> {
@@ -23,7 +23,7 @@ test "a group can have several holes" {
 }
 
 // In order of r and then q, which is neither the order of q nor its reverse.
-fn scattered_cells() -> List<Cell> { [Cell(1, -2), Cell(-2, 0), Cell(2, 0), Cell(-1, 2)] }
+fn scattered_cells() -> List<Cell> { cells_of([(1, -2), (-2, 0), (2, 0), (-1, 2)]) }
 
 test "outlines are in order of r, and then of q" {
   starts = outlines(scattered_cells().reversed()).map(outline => outline.outer[0])
@@ -142,7 +142,7 @@ test "several groups each keep their own holes" (seed: u32) {
   var rng = random.new(seed), cells = List<Cell>()
 
   // The patches share rows, so the holes of one come between those of another.
-  for center in [Cell(-8, 0), Cell(0, 1), Cell(9, -1)] {
+  for center in cells_of([(-8, 0), (0, 1), (9, -1)]) {
     cells.append(center.ring(3) + center.range(2).cells().filter(_ => rng.below(100) < 75))
   }
 

@@ -1,3 +1,5 @@
+import ./testing/helpers { cells_of }
+
 type Near = Int where -4 <= it <= 4
 type Reach = Int where 0 <= it <= 6
 
@@ -85,7 +87,7 @@ test "the whole grid has more cells than a caller can allow" {
 test "only the cells that huge ranges share count against their intersection" {
   far = 50_000_000_000_000
   patch = Cell(-far, 0).range(far).intersection(Cell(far - 1, 0).range(far))
-  expect patch.cells(max_cells: 4) == [Cell(0, -1), Cell(-1, 0), Cell(0, 0), Cell(-1, 1)]
+  expect patch.cells(max_cells: 4) == cells_of([(0, -1), (-1, 0), (0, 0), (-1, 1)])
   expect patch.cells(max_cells: 3) fails TooManyCells { max_cells: 3 }
 
   // This has one cell more than `far`, each in a row of its own.

@@ -1,3 +1,5 @@
+import ./testing/helpers { cells_of }
+
 test "a turn takes each neighbor to the next one clockwise" {
   center = Cell(4, -9)
   direction = each(0..6)
@@ -28,16 +30,16 @@ test "a mirror through a corner swaps the neighbors that meet there" {
 }
 
 test "a group turns and mirrors as one piece" {
-  hook = [Cell(1, 1), Cell(2, 1), Cell(3, 1), Cell(3, 2)]
-  expect turn(hook, hook[0], 1) == [Cell(1, 1), Cell(1, 2), Cell(1, 3), Cell(0, 4)]
-  expect mirror(hook, hook[0], :through_side(0)) == [Cell(1, 1), Cell(2, 1), Cell(3, 1), Cell(4, 0)]
+  hook = cells_of([(1, 1), (2, 1), (3, 1), (3, 2)])
+  expect turn(hook, hook[0], 1) == cells_of([(1, 1), (1, 2), (1, 3), (0, 4)])
+  expect mirror(hook, hook[0], :through_side(0)) == cells_of([(1, 1), (2, 1), (3, 1), (4, 0)])
   expect turn([], hook[0], 1).is_empty()
 }
 
 test "a group is mirrored through a corner" {
-  hook = [Cell(1, 1), Cell(2, 1), Cell(3, 1), Cell(3, 2)]
+  hook = cells_of([(1, 1), (2, 1), (3, 1), (3, 2)])
   expect mirror(hook, Cell(1, 1), :through_corner(2))
-    == [Cell(1, 1), Cell(0, 1), Cell(-1, 1), Cell(-2, 2)]
+    == cells_of([(1, 1), (0, 1), (-1, 1), (-2, 2)])
 }
 
 test "a turn or a reflection that would leave the grid fails" {

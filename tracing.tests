@@ -1,3 +1,5 @@
+import ./testing/helpers { cells_of }
+
 fn directions_walked(cells: [Cell]) -> List<List<Int>> {
   closed_walks(Set.of(cells)).map(walk => walk.map(side => Int(side.direction)))
 }
@@ -5,7 +7,7 @@ fn directions_walked(cells: [Cell]) -> List<List<Int>> {
 test "a walk goes clockwise around cells, from their first corner" {
   expect directions_walked([]).is_empty()
   expect directions_walked([Cell(3, 3)]) == [[5, 0, 1, 2, 3, 4]]
-  expect directions_walked([Cell(4, 3), Cell(3, 3)]) == [[5, 4, 5, 0, 1, 2, 1, 2, 3, 4]]
+  expect directions_walked(cells_of([(4, 3), (3, 3)])) == [[5, 4, 5, 0, 1, 2, 1, 2, 3, 4]]
 }
 
 test "a walk goes counterclockwise around a hole" {

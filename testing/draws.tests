@@ -16,7 +16,7 @@ fn any_distance(edit rng: Rng) -> F64 {
 }
 
 pub fn any_point(edit rng: Rng, size: F64) -> Point {
-  Point { x: any_distance(edit rng), y: any_distance(edit rng) } * size
+  point(any_distance(edit rng), any_distance(edit rng)) * size
 }
 
 // Half of these are about as far from the origin as a position within the limit can be.

@@ -15,12 +15,12 @@ fn from_center(layout: Layout, position: Point, cell: Cell) -> Point {
 
   // A flat hexagon is a pointy one with x and y swapped.
   (whole, rest, halves, rows) = match layout.orientation {
-    :pointy => (Point { x, y }, Point { x: x_rest, y: y_rest }, 2 * cell.q + cell.r, cell.r)
-    :flat => (Point { x: y, y: x }, Point { x: y_rest, y: x_rest }, cell.q + 2 * cell.r, cell.q)
+    :pointy => (point(x, y), point(x_rest, y_rest), 2 * cell.q + cell.r, cell.r)
+    :flat => (point(y, x), point(y_rest, x_rest), cell.q + 2 * cell.r, cell.q)
   }
 
   across = F64(-halves).mul_add(cos_30, whole.x) - F64(halves) * cos_30_rest
-  Point { x: across, y: F64(-rows).mul_add(1.5, whole.y) } + rest
+  point(across, F64(-rows).mul_add(1.5, whole.y)) + rest
 }
 
 // Returns a whole number of sizes, and the small part that's left over.
@@ -35,7 +35,7 @@ pub fn distance_outside(layout: Layout, position: Point, cell: Cell) -> F64 {
   away = from_center(layout, position, cell).abs()
 
   // By symmetry, only two of the sides matter.
-  (upright, slanted) = (Point { x: 1.0, y: 0.0 }, Point { x: 0.5, y: cos_30 })
+  (upright, slanted) = (point(1.0, 0.0), point(0.5, cos_30))
   outward = if away.dot(upright) > away.dot(slanted) { upright } else { slanted }
   if away.dot(outward) <= cos_30 { return 0.0 }
   (away.dot(outward) - cos_30).hypot(max(away.cross(outward).abs() - 0.5, 0.0))

@@ -1,6 +1,7 @@
 // Layouts and cells for a test to take as parameters, so that Stet draws them and shrinks one that
 // fails. They keep well within the limits, so no call on them may fail. draws.tests goes further.
-import /hexgrid { Cell, Layout, Orientation, Point }
+import /hexgrid { Cell, Layout, Orientation }
+import ./helpers { point }
 
 pub type Exponent = Int where -300 <= it <= 289
 pub type Distant = Int where -100_000_000 <= it <= 100_000_000
@@ -12,11 +13,11 @@ pub data Setup { orientation: Orientation, digits: u16, power: Exponent, x: Dist
 
 pub fn Setup.layout(self) -> Layout {
   size = (1.0 + F64(@digits) / 7777.0) * F64.from_decimal(1, @power)
-  Layout(@orientation, size, Point { x: F64(@x), y: F64(@y) } * size)
+  Layout(@orientation, size, point(F64(@x), F64(@y)) * size)
 }
 
 pub fn distant_cell(layout: Layout, x: Distant, y: Distant) -> Cell {
-  layout.cell_at(Point { x: F64(x), y: F64(y) } * layout.size)
+  layout.cell_at(point(F64(x), F64(y)) * layout.size)
 }
 
 // A layout and a cell, each up to 10^13 out, so that all of the cell is within the limit. The
@@ -25,7 +26,7 @@ pub data Place { setup: Setup, origin: (Remote, Remote), q: Remote, r: Remote, h
 
 pub fn Place.layout(self) -> Layout {
   size = @setup.layout().size
-  origin = Point { x: F64(@origin.0 >> @halvings), y: F64(@origin.1 >> @halvings) }
+  origin = point(F64(@origin.0 >> @halvings), F64(@origin.1 >> @halvings))
   Layout(@setup.orientation, size, origin * size)
 }
 
