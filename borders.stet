@@ -24,9 +24,7 @@ const max_band = 2 * grid_radius + 2
 // the screen, and then the one on the right. It fails if the position isn't finite, or if its x or
 // y is more than 1e14 cell sizes from zero.
 pub fn Layout.cell_at(self, position: Point) -> Cell fails OffGrid {
-  claim if succeeds {
-    position.x.abs() <= 1e14 * @size and position.y.abs() <= 1e14 * @size
-  }
+  claim if succeeds { is_placeable(position, @size) }
 
   if not @can_place(position) { fail OffGrid {} }
   (toward_0, toward_2) = @measures(position)

@@ -38,9 +38,7 @@ pub data Cover {
 // shape's positions, and otherwise with TooManyCells if the shape reaches more than `max_cells`.
 pub fn Layout.cover(self, shape: Shape, max_cells: Int) -> Cover fails OffGrid | TooManyCells {
   spec is_within_limit = every border in shape.borders {
-    every position in border {
-      position.x.abs() <= 1e14 * @size and position.y.abs() <= 1e14 * @size
-    }
+    every position in border { is_placeable(position, @size) }
   }
 
   claim if not is_within_limit { fails OffGrid }
@@ -112,11 +110,4 @@ fn in_range_order(cells: Set<Cell>) -> List<Cell> {
   claim is_in_range_order(result)
 
   cells.keys().sorted_by(cell => (cell.r, cell.q))
-}
-
-// Whether the cells are in order of r and then q, with no repeats.
-pub spec fn is_in_range_order(cells: [Cell]) -> Bool {
-  every j in 0..cells.size {
-    every i in 0..j { comes_before(cells[i], cells[j]) }
-  }
 }

@@ -13,7 +13,7 @@ must terminate
 part cells, symmetry, middles, staggered, ranges, rings, corners, layout, borders, lines
 part tracing, groups, outlines
 part shapes, edges, centers, covers
-part proofs/middles, proofs/lines, proofs/ranges
+part proofs/nearest, proofs/middles, proofs/lines, proofs/ranges
 part proofs/tracing, proofs/groups, proofs/outlines, proofs/windings
 part proofs/rounding/zones, proofs/rounding/measures
 part proofs/rounding/hexagons, proofs/rounding/round_trips

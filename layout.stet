@@ -49,11 +49,13 @@ pub fn Layout.new(
   origin: Point = Point { x: 0.0, y: 0.0 },
 ) -> Layout fails BadLayout {
   spec is_well_formed = size > 0.0 and origin.x.is_finite() and origin.y.is_finite()
-  spec has_near_origin = origin.x.abs() <= 1e14 * size and origin.y.abs() <= 1e14 * size
 
   claim (fails :size_not_positive) == not (size > 0.0)
   claim (fails :origin_not_finite) == (size > 0.0 and not is_well_formed)
-  claim if succeeds { is_well_formed and size >= 1e-300 and has_near_origin }
+  claim if succeeds {
+    is_well_formed and size >= 1e-300 and is_placeable(origin, size)
+  }
+
   claim if succeeds {
     result.orientation == orientation and result.size == size and result.origin == origin
   }
@@ -62,7 +64,7 @@ pub fn Layout.new(
   claim if 0.0 < size <= 1e40 and origin.x.abs() <= 1e55 and origin.y.abs() <= 1e55 {
     if size < 1e-300 {
       fails :size_too_small
-    } else if not has_near_origin {
+    } else if not is_placeable(origin, size) {
       fails :origin_too_far
     } else {
       succeeds
@@ -113,4 +115,10 @@ fn Layout.point_at(self, q_thirds: Thirds, r_thirds: Thirds) -> Point {
   }
 
   @origin + in_halves / 2.0 * @size
+}
+
+// Whether the point's x and y are within the limit for cells of this size. The claims go by this,
+// and the code by `can_place`, so that one slip can't change both.
+pub spec fn is_placeable(point: Point, size: F64) -> Bool {
+  point.x.abs() <= 1e14 * size and point.y.abs() <= 1e14 * size
 }

@@ -1,7 +1,7 @@
 // Laws that relate several calls. This file is only here for its proofs, and users can't import it.
 import ./hexgrid {
-  Axis, Cell, Corner, Direction, Offset, Stagger, comes_before, has_room_to_turn, is_on_line,
-  squared_length,
+  Axis, Cell, Corner, Direction, Offset, Stagger, a_touched_cell_is_nearest, comes_before,
+  has_room_to_turn, is_on_line, squared_length,
 }
 
 pub fn after_six_turns(cell: Cell, center: Cell, turns: Int) -> Cell {
@@ -75,44 +75,5 @@ pub proof fn the_owner_is_nearest(owner: Cell, other: Cell, q: Int, r: Int, scal
 
   claim to_owner < to_other or (to_owner == to_other and comes_before(other, owner))
 
-  (x, y) = (other.q - owner.q, other.r - owner.r)
-  (q_away, r_away) = (q - scale * owner.q, r - scale * owner.r)
-  (toward_0, toward_1, toward_2) = (2 * q_away + r_away, q_away + 2 * r_away, r_away - q_away)
-  gap = scale * squared_length(x, y) - x * toward_0 - y * toward_1
-  prove to_other - to_owner == scale * gap
-
-  // The way to the other cell is some steps in one direction, and some in the next.
-  prove gap > 0 or (gap == 0 and comes_before(other, owner)) by {
-    if x >= 0 and y >= 0 {
-      only_a_neighbor_ties(gap, x, y, toward_0, toward_1, scale)
-    } else if x <= 0 and y <= 0 {
-      only_a_neighbor_ties(gap, -x, -y, -toward_0, -toward_1, scale)
-    } else if x < 0 and x + y >= 0 {
-      only_a_neighbor_ties(gap, x + y, -x, toward_1, toward_2, scale)
-    } else if x < 0 {
-      only_a_neighbor_ties(gap, y, -x - y, toward_2, -toward_0, scale)
-    } else if x + y <= 0 {
-      only_a_neighbor_ties(gap, -x - y, x, -toward_1, -toward_2, scale)
-    } else {
-      only_a_neighbor_ties(gap, -y, x + y, -toward_2, toward_0, scale)
-    }
-  }
-}
-
-// The other cell is m steps one way and n the next, and the point has come `toward_m` and
-// `toward_n` in those directions, where `scale` would reach the owner's side.
-proof fn only_a_neighbor_ties(gap: Int, m: Int, n: Int, toward_m: Int, toward_n: Int, scale: Int) {
-  require m >= 0, n >= 0, m + n > 0, scale > 0, toward_m <= scale, toward_n <= scale
-  require gap == scale * squared_length(m, n) - m * toward_m - n * toward_n
-
-  claim gap >= 0
-  claim if gap == 0 {
-    m + n == 1 and (if m == 1 { toward_m } else { toward_n }) == scale
-  }
-
-  // The cost of going further grows with the square of the steps.
-  prove if m + n > 1 { squared_length(m, n) > m + n }
-
-  // What the point has gained grows only in proportion to them.
-  prove m * toward_m + n * toward_n <= scale * (m + n)
+  a_touched_cell_is_nearest(q, r, scale, (owner.q, owner.r), (other.q, other.r))
 }

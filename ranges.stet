@@ -43,9 +43,7 @@ pub fn Range.cells(self, max_cells: Int = default_max_cells) -> List<Cell> fails
     every cell: Cell { result.has(cell) == @has(cell) }
   }
 
-  claim if succeeds {
-    every i in 1..result.size { comes_before(result[i - 1], result[i]) }
-  }
+  claim if succeeds { is_in_range_order(result) }
 
   size = @size()
   if size > max_cells { fail TooManyCells { max_cells } }
@@ -118,6 +116,13 @@ fn Span.overlap(self, other: Span) -> Span {
 }
 
 pub spec fn comes_before(a: Cell, b: Cell) -> Bool { a.r < b.r or (a.r == b.r and a.q < b.q) }
+
+// Whether the cells are in order of r and then q, with no repeats.
+pub spec fn is_in_range_order(cells: [Cell]) -> Bool {
+  every j in 0..cells.size {
+    every i in 0..j { comes_before(cells[i], cells[j]) }
+  }
+}
 
 // How many cells a range has, counted one by one.
 pub spec fn Range.cell_count(self) -> Int { @count_above(@r.high + 1) }

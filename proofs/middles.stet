@@ -12,58 +12,6 @@ spec fn Totals.touches(self, q: Int, r: Int) -> Bool {
   touches_origin(@q - @count * q, @r - @count * r, @count)
 }
 
-// Whether the point (q / scale, r / scale) is in cell (0, 0) or on its border.
-spec fn touches_origin(q: Int, r: Int, scale: Int) -> Bool {
-  -scale <= 2 * q + r <= scale and -scale <= q + 2 * r <= scale and -scale <= r - q <= scale
-}
-
-// No center is nearer to a point than that of a cell which it touches. One that's as near is a
-// neighbor's, and the point touches that cell too.
-proof fn a_touched_cell_is_nearest(totals: Totals, q: Int, r: Int, other_q: Int, other_r: Int) {
-  require totals.count > 0, totals.touches(q, r)
-
-  spec to_cell = totals.squared_distance(q, r)
-  spec to_other = totals.squared_distance(other_q, other_r)
-
-  claim to_cell <= to_other
-  claim (to_cell == to_other) == totals.touches(other_q, other_r)
-  claim if to_cell == to_other { length(other_q - q, other_r - r) <= 1 }
-
-  (x, y, scale) = (other_q - q, other_r - r, totals.count)
-  (q_away, r_away) = (totals.q - scale * q, totals.r - scale * r)
-
-  // The cost of going further grows with the square of the steps, and the gain only in proportion.
-  gain = x * (2 * q_away + r_away) + y * (q_away + 2 * r_away)
-  prove to_other - to_cell == scale * (scale * squared_length(x, y) - gain)
-  only_a_touched_neighbor_ties(x, y, q_away, r_away, scale)
-}
-
-proof fn only_a_touched_neighbor_ties(x: Int, y: Int, q: Int, r: Int, scale: Int) {
-  require scale > 0, touches_origin(q, r, scale)
-
-  spec gap = scale * squared_length(x, y) - x * (2 * q + r) - y * (q + 2 * r)
-
-  claim gap >= 0 and (gap == 0) == touches_origin(q - scale * x, r - scale * y, scale)
-  claim if gap == 0 { length(x, y) <= 1 }
-
-  if length(x, y) > 1 {
-    gain_is_linear(x, y, q, r, scale)
-    cost_is_square(x, y)
-  } else {
-    prove -1 <= x <= 1 and -1 <= y <= 1
-  }
-}
-
-proof fn gain_is_linear(x: Int, y: Int, q: Int, r: Int, scale: Int) {
-  require touches_origin(q, r, scale)
-
-  claim x * (2 * q + r) + y * (q + 2 * r) <= scale * length(x, y)
-}
-
-proof fn cost_is_square(x: Int, y: Int) {
-  claim if length(x, y) > 1 { squared_length(x, y) > length(x, y) }
-}
-
 // The cells that a point touches are on the grid, and are corners of the rhombus that it's in.
 proof fn touched_cells_are_in_the_rhombus(totals: Totals, q: Int, r: Int) {
   require totals.count > 0, totals.is_on_grid(), totals.touches(q, r)
@@ -107,9 +55,9 @@ proof fn ties_are_in_order(totals: Totals, a: Cell, b: Cell, c: Cell, first: Cel
 
   claim is_in_order(a, b, c, first)
 
-  a_touched_cell_is_nearest(totals, a.q, a.r, b.q, b.r)
-  a_touched_cell_is_nearest(totals, b.q, b.r, c.q, c.r)
-  a_touched_cell_is_nearest(totals, a.q, a.r, c.q, c.r)
+  a_touched_cell_is_nearest(totals.q, totals.r, totals.count, (a.q, a.r), (b.q, b.r))
+  a_touched_cell_is_nearest(totals.q, totals.r, totals.count, (b.q, b.r), (c.q, c.r))
+  a_touched_cell_is_nearest(totals.q, totals.r, totals.count, (a.q, a.r), (c.q, c.r))
   a_step_on_a_ring_goes_around(a.q - first.q, a.r - first.r, b.q - a.q, b.r - a.r)
 
   // "Clockwise from" could go in a circle, but the three are never all as far from the first cell.
@@ -140,7 +88,7 @@ proof fn the_winner_is_the_middle(middle: Cell, nearest: [Cell], cells: [Cell]) 
       (q, r) == (middle.q, middle.r) or is_better_middle(middle, q, r, cells)
     }
   } by {
-    a_touched_cell_is_nearest(totals, middle.q, middle.r, q, r)
+    a_touched_cell_is_nearest(totals.q, totals.r, totals.count, (middle.q, middle.r), (q, r))
     if totals.touches(q, r) {
       touched_cells_are_in_the_rhombus(totals, q, r)
       prove nearest.has(Cell { q, r })
