@@ -58,6 +58,12 @@ fn cell_if_on_grid(q: Int, r: Int) -> Cell? {
   Cell { q, r }
 }
 
+// Converts a float that has no fraction, such as a count of rows. Within the limit on positions,
+// this never fails.
+fn to_coordinate(value: F64) -> Coordinate fails OffGrid {
+  value.to_int(-grid_radius, grid_radius) else fail OffGrid {}
+}
+
 // The third cube coordinate. The three add up to 0.
 pub fn Cell.s(self) -> Coordinate { -@q - @r }
 

@@ -71,9 +71,9 @@ fn Layout.crossing(self, edge: Edge, column: Coordinate) -> Slot? fails OffGrid 
   y = left.y + (start.x - left.x) / (right.x - left.x) * (right.y - left.y)
   gap = @size * if @orientation == :pointy { 3.0 } else { sqrt_3 }
   depth = (y - start.y) / gap
-  nearest = Slot { column, depth: whole_number(depth.round()) }
+  nearest = Slot { column, depth: to_coordinate(depth.round()) }
   if edge.is_at_or_above(@probe(@cell_in(nearest)), @size) { return nearest }
-  Slot { column, depth: whole_number(depth.round() + 1.0) }
+  Slot { column, depth: to_coordinate(depth.round() + 1.0) }
 }
 
 // Returns the runs of cells whose centers are inside the edges, without visiting those cells.

@@ -90,7 +90,7 @@ fn minus_product(from: Point, a: Point, b: Point) -> Point {
   Point { x: (-a.x).mul_add(b.x, from.x), y: (-a.y).mul_add(b.y, from.y) }
 }
 
-// The three measures of borders.stet.
+// The three measures of positions.stet.
 fn Axial.measures(self) -> [F64; 3] { [2.0 * @q + @r, @q + 2.0 * @r, @r - @q] }
 
 // Lists the cells whose hexagons would meet the segment if each were scaled about its center. They
@@ -106,13 +106,13 @@ fn Segment.cells_met(self, scale: F64) -> List<Cell> fails OffGrid {
   (r_low, r_high) = widened(@start.r, @travel.r, scale / 1.5)
 
   var cells = List<Cell>()
-  for row in whole_number(r_low.ceil())..=whole_number(r_high.floor()) {
+  for row in to_coordinate(r_low.ceil())..=to_coordinate(r_high.floor()) {
     r = F64(row)
     (line_low, line_high) = @bounds_near_line(r, scale)
     q_low = max(max(line_low, (low_0 - r) / 2.0), max(low_1 - 2.0 * r, r - high_2))
     q_high = min(min(line_high, (high_0 - r) / 2.0), min(high_1 - 2.0 * r, r - low_2))
     if q_low > q_high { continue }
-    for q in whole_number(q_low.ceil())..=whole_number(q_high.floor()) {
+    for q in to_coordinate(q_low.ceil())..=to_coordinate(q_high.floor()) {
       cells.push(Cell.new(@base.q + q, @base.r + row))
     }
   }
@@ -146,9 +146,4 @@ fn divided_by_rise(middle: F64, half: F64, rise: F64) -> (F64, F64) {
   // This would be 0 / 0. The line is exactly on the row's corners, so it touches them all.
   if rise == 0.0 and middle.abs() == half.abs() { return whole_row }
   ((middle - half) / rise, (middle + half) / rise)
-}
-
-// This never fails for a shape that's within the limit.
-fn whole_number(value: F64) -> Coordinate fails OffGrid {
-  value.to_int(-grid_radius, grid_radius) else fail OffGrid {}
 }

@@ -10,9 +10,15 @@ import vectors { Vec2 }
 must not panic
 must terminate
 
-part cells, symmetry, middles, staggered, ranges, rings, corners, layout, borders, lines
+// The code, with the claims about each call.
+part cells, symmetry, middles, staggered, ranges, rings, corners, layout, positions, lines
 part tracing, groups, outlines
 part shapes, edges, centers, covers
+
+// Public laws, which relate several calls or claims. proved.stet has more.
+part laws/middles, laws/positions, laws/outlines
+
+// Private lemmas and invariants.
 part proofs/nearest, proofs/middles, proofs/lines, proofs/ranges
 part proofs/tracing, proofs/groups, proofs/outlines, proofs/windings
 part proofs/rounding/zones, proofs/rounding/measures

@@ -1,4 +1,6 @@
-// Laws that relate several calls. This file is only here for its proofs, and users can't import it.
+// Laws about turns, mirrors, offsets, corners, lines and a point's owner, which are proved from
+// outside the module. This file is only here for its proofs, and users can't import it. The laws
+// whose proofs need the module's private code are in laws/.
 import ./hexgrid {
   Axis, Cell, Corner, Direction, Offset, Stagger, a_touched_cell_is_nearest, comes_before,
   has_room_to_turn, is_on_line, squared_length,

@@ -1,4 +1,4 @@
-// Lemmas for middles.stet.
+// Lemmas for middles.stet and laws/middles.stet.
 part of hexgrid
 
 spec fn Average.totals(self) -> Totals { Totals { q: @q_total, r: @r_total, count: @count } }
