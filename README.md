@@ -1,30 +1,48 @@
 # hexgrid
-Geometry for hexagonal grids, for boards and density charts. This Stet package converts between pixels, cells and staggered rows, turns and mirrors cells, lists lines, rings and ranges, traces the outlines of any set of cells, and lists the cells that a shape covers.
+This Stet package does the geometry of hexagonal grids, for game boards and density charts. It finds the cell that a position belongs to, and the positions to draw a cell at. It also turns and mirrors cells, lists lines, rings and ranges, traces the outlines of a set of cells, and lists the cells that a shape covers.
 
-Add it to your project with `stet add PATH/TO/THIS/FOLDER local/hexgrid`, and then:
+## Getting started
+Add it to your project with `stet add PATH/TO/THIS/FOLDER local/hexgrid`. Then make a `Layout`, which says how large the cells are and where they lie, and use it to go from positions to cells and back.
 
 ```stet
 import local/hexgrid { Cell, Layout, Point }
 
 fn main() {
   layout = Layout(:pointy, 20.0, origin: Point { x: 100.0, y: 100.0 })
-  archer = Cell(0, 0)
+
+  // Find the cell under a click, and the way to it.
   target = layout.cell_at(Point { x: 190.0, y: 128.0 })
-  Console.print("{target}")                       // Cell { q: 2, r: 1 }
-  Console.print("{target.to_offset(:odd_rows)}")  // Offset { column: 2, row: 1 }
-  Console.print("{archer.line_to(target).size}")  // 4
+  Console.print("{target}")  // Cell { q: 2, r: 1 }
+  path = Cell(0, 0).line_to(target)
+  Console.print("{path.size} cells")  // 4 cells
 
-  in_reach_of_both = archer.range(2).intersection(target.range(2))
-  Console.print("{in_reach_of_both.cells().size}")  // 6
-
-  for outline in hexgrid.outlines(archer.ring(1)) {
+  // Find the positions to draw a border around that path.
+  for outline in hexgrid.outlines(path) {
     points = outline.outer.map(corner => layout.position(corner))
-    Console.print("{points.size} corners, {outline.holes.size} hole")  // 18 corners, 1 hole
+    Console.print("{points.size} corners")  // 18 corners
   }
 }
 ```
 
-demo/main.stet prints a density chart as an SVG picture. Build it with `stet build demo/main.stet -o tmp/demo`, and run `tmp/demo > tmp/chart.svg`.
+For a whole program, see demo/main.stet, which prints a density chart as an SVG picture. Build it with `stet build demo/main.stet -o tmp/demo`, and run `tmp/demo > tmp/chart.svg`.
+
+## What's proved and what's only tested
+| Subject | Proved | Only tested |
+|-|-|-|
+| Turns and mirrors | They keep distances, and fail only if a cell would leave the grid. Otherwise six turns, or two reflections, restore a cell. | Which way is clockwise on the screen. |
+| Turns in place | A group turns about its middle. While its cells keep their order and stay on the grid, it turns the same way wherever it stands, and six single turns restore it. | That a tie goes clockwise on the screen. |
+| Row numbering | A trip there and back restores a cell, and no two offsets name one cell. | Which rows or columns each stagger pushes. |
+| Lines | A line joins its ends, with one more cell than their distance. Each is a neighbor of the last, and nearest to its point on the straight line. It's the same from either end. | That it agrees with `cell_at`. |
+| Rings and ranges | They list each of their cells once, and no others. So do intersections. | |
+| Long lists | Apart from a ring that leaves the grid, a line, a ring or a range is refused just when it has too many cells. | The default limit, and that a refusal is at once. |
+| Outlines | Each connected group has one, which runs once along each of its exposed sides, and encloses its cells and no others. Borders are in order. | Which way each border runs by itself, and that the cells' order and repeats don't matter. |
+| Layouts | A size that's too small or an origin that's too far out is refused. Any other layout is accepted, up to a size of 10^40. | Larger sizes, and where centers and corners are on the screen. |
+| Positions | A position gets a cell just when it's within the limit, and is in or near that cell. A center leads back to its cell, or is refused as beyond the limit. See below for how far this goes. | Ties along a side, which cell wins a tie on the screen, and the full margin for ties. |
+| Shapes | The lists are in order, with no repeats, and no longer than allowed. Whole cells are centered, and centered ones are reached. A position beyond the limit is refused. | **Which cells are listed,** and that a shape is never wrongly refused. |
+
+The proofs about positions cover cell sizes from 10^-30 to 10^30. A position that's within 10^8 cell sizes of (0, 0), along with the origin, is proved to be at most three millionths of the size beyond its cell's sides. Further out, the proof allows three quarters of the size, which doesn't rule out a neighbor of the right cell. Ties at corners are proved if q and r are within ±10^7, and the origin is within 10^7 cell sizes of (0, 0). Other sizes and distances are only tested.
+
+It's also proved that every call ends, that no integer overflows, and that nothing panics, short of running out of memory or a mistake by the caller. Those mistakes are a direction outside 0 to 5, a negative radius, and a `Cell { … }` or `Corner { … }` that isn't on the grid. They're checked where the caller writes them.
 
 ## The calls
 | Call | What it gives |
@@ -36,89 +54,49 @@ demo/main.stet prints a density chart as an SVG picture. Build it with `stet bui
 | `hexgrid.turn_in_place(cells, turns)` | A group, turned in the same way about its own middle. |
 | `cell.mirrored(center, axis)`, `hexgrid.mirror(cells, center, axis)` | A cell or a group, reflected in `:through_side(n)` or `:through_corner(n)`. |
 | `cell.to_offset(stagger)`, `Cell.from_offset(offset, stagger)` | A column and a row, and back. The stagger is `:odd_rows` or `:even_rows` for a pointy layout, and `:odd_columns` or `:even_columns` for a flat one. |
-| `a.line_to(b, max_cells)` | The cells from `a` to `b`, including both. `max_cells` is optional here and in the next two rows: see [Long lists](#long-lists). |
-| `cell.ring(radius, max_cells)` | The cells at that distance, clockwise from direction 0. |
-| `cell.range(radius)` | The cells within that distance, as a Range with `has`, `intersection`, `is_empty` and `cells(max_cells)`. Only `cells` can fail, or costs more for a larger range. |
-| `hexgrid.outlines(cells)` | For each connected group, its `outer` corners clockwise and its `holes` counterclockwise. |
+| `a.line_to(b)` | The cells from `a` to `b`, including both. |
+| `cell.ring(radius)` | The cells at that distance, clockwise from direction 0. |
+| `cell.range(radius)` | The cells within that distance, as a Range with `has`, `intersection`, `is_empty` and `cells`, which lists them in order of r and then q. |
+| `hexgrid.outlines(cells)` | For each connected group, its `outer` corners clockwise and its `holes` counterclockwise. Each border starts at its first corner in order of r and then q, and outlines and holes are in the order of those corners. |
 | `cell.corner(n)`, `cell.corners()` | Exact corners, which are equal for the cells that share them. |
 | `Layout(orientation, size, origin)` | A grid in the plane, `:pointy` or `:flat` on top. `size` runs from a cell's center to a corner, and `origin` is the center of cell (0, 0). |
 | `layout.cell_at(point)` | The cell that a position belongs to. |
-| `layout.center(cell)`, `layout.position(corner)`, `layout.hexagon(cell)` | Positions to draw at. |
+| `layout.center(cell)`, `layout.position(corner)`, `layout.hexagon(cell)` | Positions to draw at, for any cell on the grid. |
 | `Shape { borders }`, `Shape.rectangle(a, b)` | A shape in the plane, from lists of positions, or upright from two opposite corners. |
 | `layout.cover(shape, max_cells)` | The shape's `reached`, `centered` and `whole` cells. |
 
-## Long lists
-```stet
-import local/hexgrid { Cell, TooManyCells }
-
-fn main() {
-  archer = Cell(0, 0)
-  Console.print("{archer.range(2000).cells(max_cells: 20_000_000).size}")  // 12006001
-
-  path = archer.line_to(Cell(50_000_000_000_000, 0)) catch TooManyCells(_) {
-    Console.print("That's too far.")  // That's too far.
-    return
-  }
-
-  Console.print("{path.size} cells")
-}
-```
-
-A line, a ring or a range, including an intersection, fails with `TooManyCells` if it has more than **10,000,000 cells**, which is `hexgrid.default_max_cells`. To raise or lower that limit, pass `max_cells` to `line_to`, `ring` or `cells`. Exactly that many cells are accepted, and a negative number refuses every list, even an empty one.
-
-Only the cells that would be listed count, so a small intersection of huge ranges is accepted, and a range isn't charged for what's beyond the grid's edge. A ring that leaves the grid fails with `OffGrid`, whatever is allowed. A refusal comes at once, and spends no memory on cells.
-
 ## Turning in place
-```stet
-import local/hexgrid { Cell }
+A group's middle is the cell whose center is nearest to the average of its distinct cells' centers, and it needn't be in the group. So the bar (0, 0), (1, 0), (2, 0) turns into (1, -1), (1, 0), (1, 1). The result keeps the group's order and repeats, and an empty group stays empty. It fails only if a cell would land off the grid.
 
-fn main() {
-  bar = [Cell(0, 0), Cell(1, 0), Cell(2, 0)]
-  turned = hexgrid.turn_in_place(bar, 1)
-  Console.print("{turned.map(cell => (cell.q, cell.r))}")  // [(1, -1), (1, 0), (1, 1)]
-}
-```
-
-A group's middle is the cell whose center is nearest to the average of the group's centers, in which a repeated cell counts once. It needn't be in the group. The result keeps the group's order and repeats, and the call fails with `OffGrid` only if a cell would land off the grid.
-
-If several cells are equally near, the middle is the one that's fewest steps from the group's first cell. If two are as few steps away, it's the one that's clockwise from the other, going around the first cell. So a piece of two neighbors turns about its first. The first cell turns with the piece, so the middle stays where it is: six single turns restore a piece, and a turn back undoes a turn. **Keep the same cell first between turns.** If you sort the cells each time, a piece with a tie may creep across the board.
+If several cells are equally near, the middle is the one that's fewest steps from the group's first cell. If two are as few, it's the one that's clockwise from the other, going around the first cell. **So keep the same cell first between turns. If you sort the cells each time, a piece with a tie may creep across the board.**
 
 ## Shapes
 ```stet
 import local/hexgrid { Layout, Point, Shape, TooManyCells }
 
 fn main() {
+  park = [Point { x: -90.0, y: 60.0 }, Point { x: 0.0, y: -100.0 }, Point { x: 90.0, y: 60.0 }]
+  pond = [Point { x: -25.0, y: 20.0 }, Point { x: 0.0, y: -25.0 }, Point { x: 25.0, y: 20.0 }]
   layout = Layout(:pointy, 10.0)
-
-  viewport = Shape.rectangle(Point { x: 0.0, y: 0.0 }, Point { x: 40.0, y: 30.0 })
-  in_view = layout.cover(viewport, max_cells: 10_000) catch TooManyCells(_) {
-    Console.print("Zoom in to see the board.")
+  land = layout.cover(Shape { borders: [park, pond] }, max_cells: 10_000) catch TooManyCells(_) {
+    Console.print("That park is too large.")
     return
   }
 
-  Console.print("{in_view.reached.size} cells to draw")  // 9 cells to draw
-
-  park = [Point { x: -90.0, y: 60.0 }, Point { x: 0.0, y: -100.0 }, Point { x: 90.0, y: 60.0 }]
-  pond = [Point { x: -25.0, y: 20.0 }, Point { x: 0.0, y: -25.0 }, Point { x: 25.0, y: 20.0 }]
-  land = layout.cover(Shape { borders: [park, pond] }, max_cells: 10_000)
   Console.print("{land.reached.size} bins")                           // 65 bins
   Console.print("{land.centered.size} plots, {land.whole.size} dry")  // 52 plots, 26 dry
 }
 ```
 
-Each border is joined by straight edges, and closed back to its first position. A position is in the shape if a ray from it crosses the edges an odd number of times. So holes and islands need no marking, and borders may run either way, cross, touch, or have any number of positions.
+Each border is joined by straight edges, and closed back to its first position. A position is in the shape if a ray from it crosses the edges an odd number of times. So holes and islands need no marking, and borders may run either way, cross, touch, or have any number of positions. Each list is in order of r and then q.
 
 | List | Its cells | What it suits |
 |-|-|-|
 | `reached` | Those that some position in the shape, or on an edge, belongs to. | Drawing a viewport with no gaps, and making a bin for every position in a region. |
-| `centered` | Those whose center is in the shape. | Sharing out cells among regions that meet corner to corner, so that each cell goes to one. It also turns outlines back into their cells. |
-| `whole` | The centered cells that no edge cuts into. Running along a side or touching a corner isn't a cut. | Placing things that have to fit, and comparing counts from bins that are all inside a region. |
+| `centered` | Those whose center is in the shape. | Sharing out cells among regions that meet corner to corner, and turning outlines back into their cells. |
+| `whole` | The centered cells that no edge cuts into. Running along a side or touching a corner isn't a cut. | Placing things that have to fit, and comparing bins that are all inside a region. |
 
-Each list is in order of r and then q, as a range is. The call fails with `OffGrid` if `cell_at` would for any of the shape's positions. Otherwise it fails with `TooManyCells` if the shape reaches more than `max_cells`.
-
-**`max_cells` doesn't limit the time. A program that takes shapes from outside has to limit their positions too,** counting those of all their borders. Every edge is followed through each cell that it crosses, however many other edges cross that cell. In a pointy layout of size 1, a border of 100,000 positions that goes back and forth between x = 0 and x = 1700, with each y from 0 to 1, reaches just 1,964 cells. It's accepted with 2,000 allowed, and takes over 20 seconds.
-
-To choose a limit, allow **2 microseconds for each position, times `max_cells`**. So 2,000 allowed cells and a budget of one second leave room for 250 positions. That's for a shape that's made to be slow: the slowest that we found took 0.6 to 1.4 µs by that measure, and the border above takes about 0.1 µs. These figures are for a native, optimized build, and `test/large.stet` times both kinds on your machine.
+If your shapes come from outside, [limit their positions](#limits-and-costs).
 
 ## Directions and ties
 As on a screen, y grows downward. Directions, sides and corners are numbered clockwise from 0 to 5, and side n runs from corner n to the next.
@@ -134,66 +112,33 @@ As on a screen, y grows downward. Directions, sides and corners are numbered clo
 | Pointy | `:through_corner(2)` | `:through_side(0)` |
 | Flat | `:through_side(1)` | `:through_corner(0)` |
 
-A position on a border belongs to the cell whose center is lowest on the screen, and then to the one on the right. Lines follow the same rule. So that rounding can't decide a tie, a position that's less than about a millionth of the cell size from a border may count as on it. Rounding grows further out, so if the position or the origin is more than 10^8 cell sizes from the point (0, 0), that margin is up to 10^-14 of its distance, and never more than 0.3 of the cell size.
+A position on a border belongs to the cell whose center is lowest on the screen, and then to the one on the right. Lines follow the same rule. So that rounding can't decide a tie, a position within the **margin for ties** may count as on a border. That's about a millionth of the cell size. If the position or the origin is more than 10^8 cell sizes from (0, 0), it's up to 10^-14 of that distance, and never more than 0.3 of the cell size.
 
-A center that's on a shape's edge, or at its end, counts as if it had moved a hair down the screen, and then far less to the right. So a rectangle has the centers on its top and left edges. Whatever is within the margin of an edge may count as on it. There are three kinds of tie where a stronger rule comes first:
+Whatever is within the margin of a shape's edge may count as on it too. A center that's on an edge, or at its end, counts as if it had moved a hair down the screen, and then far less to the right. So a rectangle has the centers on its top and left edges. In three kinds of tie, a stronger rule comes first:
 - So that pieces never share a center, an edge that's almost upright may have its centers on either side. An upright edge is safe, and so is one that leans by 3 in a million, if it and the origin are within 1,000 cell sizes of (0, 0). The lean that's needed grows with that distance until it's 1 in 10, and beyond 10^13 cell sizes it's 3 in 10.
-- So that no position's cell is missed, an edge that passes through a corner may reach all three cells there, since `cell_at` can give them for positions beside it. In a flat layout, an upright edge always reaches the cells whose left or right tips it passes.
+- So that no position's cell is missed, an edge that passes through a corner may reach all three cells there. In a flat layout, an upright edge always reaches the cells whose left or right tips it passes.
 - For the same reason, more than about 3 × 10^13 cell sizes out, an edge on a border may reach the cells on both sides.
 
-## Limits
-- The grid ends 10^18 steps from cell (0, 0). A call that needs a cell beyond that fails with `OffGrid`. Calls that take only cells reach the whole grid, and `center`, `position` and `hexagon` answer for every cell.
-- Positions are F64s, which get coarser away from the point (0, 0). So `cell_at` fails with `OffGrid` if a position isn't finite, or if its x or y is more than 10^14 cell sizes from zero.
-- A layout is refused with `:size_too_small` if its size is below 10^-300, and with `:origin_too_far` if its origin's x or y is more than 10^14 cell sizes from zero. A value that's exactly at a limit is accepted.
-- Within these limits, a position gets its nearest cell, apart from the margin for ties. **At worst, it's 0.3 of the cell size outside the cell that it's given.** A cell's center leads back to that cell, unless the center is beyond the limit, where the call fails.
-- Lists are built whole, and one that's allowed but doesn't fit in memory ends the program. So raise `max_cells` only as far as there's room. A line, a ring or a range takes 16 bytes a cell, and a ring may need three times that while it grows. A million cells take about 10 ms to list, and about 100 ms to turn in place. Outlining them takes about half a second if they're solid, and about four seconds and 700 MB if none touch.
-- `cover` takes time and memory by the edges and the cells that they cross or enclose, and never by the space between borders. A coastline of 100,000 edges around a million cells takes about a third of a second, and two seconds if each edge crosses a hundred cells. A refusal costs about as much as the slowest shape with as many positions that's allowed, or less. So take `max_cells` from what fits in memory, at about 100 bytes a cell, and [limit the positions](#shapes) to limit the time.
+## Limits and costs
+A value that's exactly at a limit is accepted. A call that breaks two limits fails with `OffGrid` before `TooManyCells`.
 
-## What's proved
-These hold for every cell on the grid.
-- A turn takes each direction to the next one, and a mirror swaps the directions on either hand of it. Either fails only if a cell would land off the grid, and otherwise keeps the distances between cells.
-- Six turns restore a cell, as do two reflections in one mirror, unless it leaves the grid on the way. A mirror moves just the cells that aren't on it.
-- A trip through row numbering and back restores a cell, and no two offsets name the same cell.
-- A line has one more cell than its distance, starts and ends where it should, and each cell is a neighbor of the last. Each is the cell that's nearest to its point on the straight line, by the rule for ties, so a line is the same from either end.
-- A ring, a range or an intersection lists each of its cells once, and no others. `is_empty` is exact.
-- A ring fails with `OffGrid` just when it leaves the grid. Apart from that, a line, a ring, a range or an intersection fails just when it has more cells than `max_cells`.
-- Every call ends, no integer overflows, and nothing panics, short of running out of memory or one of the caller's mistakes that are checked at run time.
+| What | Its limit | Beyond that |
+|-|-|-|
+| A cell | 10^18 steps from cell (0, 0). | A call that needs it fails with `OffGrid`. |
+| A position, or a layout's origin | A finite x and y, within 10^14 cell sizes of zero. | `cell_at` and `cover` fail with `OffGrid`, and `Layout` with `:origin_too_far` or `:origin_not_finite`. |
+| A cell's size | At least 10^-300, and small enough that every corner has a finite position. | `Layout` fails with `:size_not_positive`, `:size_too_small` or `:too_large`. |
+| A line, a ring or a range's `cells` | 10,000,000 cells, which is `hexgrid.default_max_cells`, unless you pass another `max_cells`. | It fails with `TooManyCells`. |
+| A shape | The `max_cells` that you let it reach. | It fails with `TooManyCells`. |
 
-These hold for `turn_in_place`, for any list of cells, anywhere on the grid. The last two need the piece's cells to stay in the same order, since a tie goes by the first.
-- It turns the group as `turn` does, about its middle, and fails just when a cell would land off the grid. An empty group gives an empty group.
-- No cell is nearer than the middle to the average of the group's distinct cells, and one that's as near has lost by the rule for ties.
-- Moving a piece and then turning it gives the same cells as turning it and then moving it, so long as it stays on the grid.
-- A turn keeps the middle, and two turns give what one turn by their sum does. So six single turns restore a piece, and a turn back undoes a turn, unless it leaves the grid on the way.
+Lists are built whole, and one that's allowed but doesn't fit in memory ends the program. So raise `max_cells` only as far as there's room. These costs are for a native, optimized build, and test/large.stet measures the times on your machine.
 
-These hold for what `outlines` returns, for any list of cells.
-- Each connected group has one outline. Its outer border and holes, each closed back to its first corner, run once along every side between the group and a cell outside it, with the group on their right. They have no other edges.
-- Taken as a polygon with its holes, an outline encloses the centers of its group's cells, and of no others. So each of the given cells is in exactly one outline, and any other cell is in none.
-- Each border starts at its first corner in order of r and then q. Outlines, and the holes of each, are in the order of those corners, and `outer` is the border that has the group's first corner.
+| For a million cells | Time | Memory |
+|-|-|-|
+| Listing a line, a ring or a range. A Range's other calls cost the same at any size. | 10 ms | 16 MB, or three times that for a ring |
+| Turning in place | 100 ms | |
+| Outlining | Half a second if they're solid, and four seconds if none touch | 700 MB if none touch |
+| Covering a shape of 100,000 edges | A third of a second, or two seconds if each edge crosses a hundred cells | 100 MB |
 
-These hold for `cover`, for any shape. That it accepts the shapes that it should, and which cells are in its lists, are only tested.
-- Each list is in order, with no repeats. Whole cells are centered, centered cells are reached, and no more are reached than the caller allowed.
-- It fails with `OffGrid` if a position's x or y isn't finite or is more than 10^14 cell sizes from zero, however many cells the shape reaches.
+**`max_cells` doesn't limit the time that `cover` takes, so a program that takes shapes from outside has to limit their positions too,** counting those of all their borders. Every edge is followed through each cell that it crosses, however many other edges cross that cell. A zigzag of 100,000 positions can reach fewer than 2,000 cells, and take over 20 seconds.
 
-These hold for layouts and positions. The prover can't follow very large or very small floats, so some stop short of the limits above.
-- A layout is refused if its size is below 10^-300, or if its origin's x or y isn't finite or is more than 10^14 cell sizes from zero. Any other layout with a size of up to 10^40 is accepted.
-- `cell_at` fails for a position whose x or y is more than 10^14 cell sizes from zero.
-
-These hold for `cell_at`, in any layout whose size is from 10^-30 to 10^30.
-- Every position within the limit gets a cell.
-- The position is in that cell's hexagon, or at most three millionths of the size beyond its sides, if it and the origin are within 10^8 cell sizes of (0, 0). Further out, the proof allows three quarters of the size, which doesn't rule out a neighbor of the right cell.
-- A cell's center leads back to it if the center is within the limit, and the call fails otherwise. It's always within the limit if q and r are within ±10^13 and the origin is within 10^13 cell sizes of (0, 0).
-- A corner's position goes to the cell that wins the tie there, if q and r are within ±10^7 and the origin is within 10^7 cell sizes of (0, 0). For other ties, the rule is proved only for the last step of `cell_at`, and only as if nothing were rounded.
-
-## What's only tested
-- That a line, a ring or a range is refused at once, with no memory spent on cells, and that its limit is 10,000,000 if none is given.
-- That `cell_at` settles ties by the rule along a side, and at corners out to the limit, and that only a position within the stated margin of a border counts as on it.
-- That a position is at most 0.3 of the size outside its cell, where the proof only gives three quarters.
-- Positions and centers at other sizes, from 10^-300 to the largest.
-- That a layout is refused as too large just when one of its corners would have no finite position.
-- Where things are on the screen: the positions of centers and corners, that directions are numbered clockwise, that the cell that wins a tie on a border is the lowest and then the one on the right, that a tie for a group's middle goes clockwise, and that each stagger pushes the rows or columns that it names.
-- That `outer` by itself goes clockwise and each hole counterclockwise, and that the order of the cells and any repeats make no difference. Outlines are compared with a model that treats them as polygons.
-- That `cover` lists the right cells, settles ties as above, and accepts every shape that's within the limits. It's compared with a model that looks at every cell, at all sizes and out to the limit, and with edges that are level or upright but for the smallest F64s.
-- That the cell of any position in a shape or on an edge is reached, that pieces share out the centered cells, that the outlines of a set of cells cover just that set, and that the order and direction of borders make no difference.
-
-## What's checked at run time
-A direction outside 0 to 5, a negative radius, or a `Cell { … }` or `Corner { … }` that's off the grid is the caller's mistake. It's checked where the caller writes it, unless their compiler proves it safe.
+To choose a limit, allow **2 microseconds for each position, times `max_cells`**. So 2,000 allowed cells and a budget of one second leave room for 250 positions. The slowest shape that we found took up to 1.4 µs by that measure, and refusing a shape costs no more than about that. The empty space between borders costs nothing.
