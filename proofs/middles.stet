@@ -135,6 +135,7 @@ proof fn the_middle_moves_too(
     prove before.squared_distance(middle.q, middle.r)
       == after.squared_distance(middle.q + q, middle.r + r)
 
+    // The move keeps the distance to the new middle too.
     prove before.squared_distance(new_middle.q - q, new_middle.r - r)
       == after.squared_distance(new_middle.q, new_middle.r)
   }

@@ -27,9 +27,9 @@ internal proof fn a_touched_cell_is_nearest(
 
   (x, y) = (other.0 - cell.0, other.1 - cell.1)
   (q_away, r_away) = (q - scale * cell.0, r - scale * cell.1)
+  gain = x * (2 * q_away + r_away) + y * (q_away + 2 * r_away)
 
   // The cost of going further grows with the square of the steps, and the gain only in proportion.
-  gain = x * (2 * q_away + r_away) + y * (q_away + 2 * r_away)
   prove to_other - to_cell == scale * (scale * squared_length(x, y) - gain)
   only_a_touched_neighbor_ties(x, y, q_away, r_away, scale)
 }

@@ -67,7 +67,11 @@ proof fn triangles_count_the_rows(range: Range, row: Int) {
 
     // One more row changes four of the eight triangles, each by its side.
     a_triangle_grows_by_its_side(2 - row - range.q.low - range.s.low)
+
+    // The high end of q cuts this one off the first.
     a_triangle_grows_by_its_side(1 - row - range.q.high - range.s.low)
+
+    // The same two are taken away for the cells beyond the high end of s.
     a_triangle_grows_by_its_side(1 - row - range.q.low - range.s.high)
     a_triangle_grows_by_its_side(-row - range.q.high - range.s.high)
   }
